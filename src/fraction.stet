@@ -1,0 +1,64 @@
+// A tangle's fraction, and how moves change it.
+import big { Integer, Nat }
+import ./model { Ratio, alike, played }
+import ./moves { Run, repeated, spelled }
+
+// Infinity is 1/0. The numbers have no limit, since 200 moves can overflow 64 bits.
+pub type Fraction { pub readonly top: Integer, pub readonly bottom: Integer }
+  claim @bottom.value() > 0 or (@bottom.value() == 0 and @top.value() > 0)
+
+pub spec fn Fraction.ratio(self) -> Ratio { Ratio { top: @top.value(), bottom: @bottom.value() } }
+
+Fraction is Shown {
+  fn text(self) -> Text {
+    match @bottom.to_int() {
+      some(0) => "infinity"
+      some(1) => "{@top}"
+      else => "{@top}/{@bottom}"
+    }
+  }
+}
+
+// Returns the tangle that the runs make from untangled ropes.
+pub fn Fraction.tied_by(runs: [Run]) -> Fraction {
+  claim alike(result.ratio(), played(model.untangled(), spelled(runs)))
+
+  var fraction = Fraction { top: Integer.from_int(0), bottom: Integer.from_int(1) }
+  for at, run in runs {
+    invariant alike(fraction.ratio(), played(model.untangled(), spelled(runs[..at])))
+
+    spec so_far = played(model.untangled(), spelled(runs[..at]))
+    proof model.played_in_turn(
+      model.untangled(),
+      spelled(runs[..at]),
+      repeated(run.figure, run.count.value()),
+    )
+    proof model.scale_is_kept(so_far, -1, repeated(run.figure, run.count.value()))
+    fraction = fraction.after(run)
+  }
+
+  fraction
+}
+
+pub fn Fraction.after(take self, run: Run) -> Fraction {
+  claim alike(result.ratio(), played((old self).ratio(), repeated(run.figure, run.count.value())))
+
+  proof model.leap_is_right(@ratio(), run.figure, run.count.value())
+  count = run.count.to_integer()
+  match run.figure {
+    :twist => with_sign_on_top(@top.add(count.mul(@bottom)), @bottom)
+    :rotate => if run.count.is_odd() { with_sign_on_top(@bottom.neg(), @top) } else { self }
+    :bottom_twist => with_sign_on_top(@top, @bottom.add(count.mul(@top)))
+  }
+}
+
+fn with_sign_on_top(take top: Integer, take bottom: Integer) -> Fraction {
+  proved require top.value() != 0 or bottom.value() != 0
+  claim alike(result.ratio(), Ratio { top: top.value(), bottom: bottom.value() })
+
+  if bottom.negative or (bottom.is_zero() and top.negative) {
+    Fraction { top: top.neg(), bottom: bottom.neg() }
+  } else {
+    Fraction { top, bottom }
+  }
+}

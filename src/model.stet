@@ -1,0 +1,55 @@
+// What the moves do to a fraction, in the words of SPEC.md. Only claims and proofs use this.
+import ./moves { Figure, Move, repeated }
+
+// The fraction top/bottom, which needn't be reduced. It's infinity if only `bottom` is 0.
+pub spec data Ratio { top: Int, bottom: Int }
+
+pub spec fn untangled() -> Ratio { Ratio { top: 0, bottom: 1 } }
+
+// A twist adds one, and a rotation takes the negative reciprocal.
+pub spec fn moved(ratio: Ratio, move: Move) -> Ratio {
+  match move {
+    :twist => Ratio { top: ratio.top + ratio.bottom, bottom: ratio.bottom }
+    :rotate => Ratio { top: -ratio.bottom, bottom: ratio.top }
+  }
+}
+
+pub spec fn played(ratio: Ratio, moves: [Move]) -> Ratio {
+  last = moves.last() else return ratio
+  moved(played(ratio, moves[..moves.size - 1]), last)
+}
+
+pub spec fn scaled(ratio: Ratio, factor: Int) -> Ratio {
+  Ratio { top: factor * ratio.top, bottom: factor * ratio.bottom }
+}
+
+// True if the two differ at most by changing both signs, as -1/2 and 1/-2 do.
+pub spec fn alike(a: Ratio, b: Ratio) -> Bool { a == b or a == scaled(b, -1) }
+
+// What a figure does when it's made `count` times, without going through the moves.
+pub spec fn leaped(ratio: Ratio, figure: Figure, count: Int) -> Ratio {
+  match figure {
+    :twist => Ratio { top: ratio.top + count * ratio.bottom, bottom: ratio.bottom }
+    :rotate => if count % 2 == 0 { ratio } else { moved(ratio, :rotate) }
+    :bottom_twist => Ratio { top: ratio.top, bottom: ratio.bottom + count * ratio.top }
+  }
+}
+
+pub proof fn played_in_turn(ratio: Ratio, first: [Move], second: [Move]) {
+  claim played(ratio, first + second) == played(played(ratio, first), second)
+}
+
+pub proof fn scale_is_kept(ratio: Ratio, factor: Int, moves: [Move]) {
+  claim played(scaled(ratio, factor), moves) == scaled(played(ratio, moves), factor)
+}
+
+pub proof fn leap_is_right(ratio: Ratio, figure: Figure, count: Int) {
+  require count >= 0
+  claim alike(played(ratio, repeated(figure, count)), leaped(ratio, figure, count))
+  decreases count
+
+  if count > 0 {
+    leap_is_right(ratio, figure, count - 1)
+    played_in_turn(ratio, repeated(figure, count - 1), figure.moves())
+  }
+}

@@ -1,0 +1,32 @@
+// The two permitted moves, and runs of them.
+import big
+
+pub type Move = twist | rotate
+
+// A few moves that are repeated as one. Twist, rotate, twist has the same effect on the ropes as
+// twisting the two bottom ends, which nobody may do directly.
+pub type Figure = twist | rotate | bottom_twist
+
+pub fn Figure.moves(self) -> List<Move> {
+  match self {
+    :twist => [:twist]
+    :rotate => [:rotate]
+    :bottom_twist => [:twist, :rotate, :twist]
+  }
+}
+
+// A figure, made `count` times in a row. Sequences are kept as runs because a short fraction can
+// take more moves than would fit in memory.
+pub data Run { figure: Figure, count: big.Nat }
+
+pub fn Run.once(figure: Figure) -> Run { Run { figure, count: big.Nat.from_u64(1) } }
+
+pub spec fn repeated(figure: Figure, count: Int) -> [Move] {
+  if count <= 0 { [] } else { repeated(figure, count - 1) + figure.moves() }
+}
+
+// The single moves that the runs stand for.
+pub spec fn spelled(runs: [Run]) -> [Move] {
+  last = runs.last() else return []
+  spelled(runs[..runs.size - 1]) + repeated(last.figure, last.count.value())
+}
