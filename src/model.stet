@@ -1,10 +1,12 @@
 // What the moves do to a fraction, in the words of SPEC.md. Only claims and proofs use this.
-import ./moves { Figure, Move, repeated }
+import ./moves { Figure, Move, Run, repeated, spelled }
 
 // The fraction top/bottom, which needn't be reduced. It's infinity if only `bottom` is 0.
 pub spec data Ratio { top: Int, bottom: Int }
 
 pub spec fn untangled() -> Ratio { Ratio { top: 0, bottom: 1 } }
+
+pub spec fn is_zero(ratio: Ratio) -> Bool { ratio.top == 0 and ratio.bottom != 0 }
 
 // A twist adds one, and a rotation takes the negative reciprocal.
 pub spec fn moved(ratio: Ratio, move: Move) -> Ratio {
@@ -52,4 +54,14 @@ pub proof fn leap_is_right(ratio: Ratio, figure: Figure, count: Int) {
     leap_is_right(ratio, figure, count - 1)
     played_in_turn(ratio, repeated(figure, count - 1), figure.moves())
   }
+}
+
+// If `runs` take `start` to `reached`, then one more run leaps on from there.
+pub proof fn leap_after(start: Ratio, runs: [Run], run: Run, reached: Ratio) {
+  require alike(played(start, spelled(runs)), reached)
+  claim alike(played(start, spelled(runs + [run])), leaped(reached, run.figure, run.count.value()))
+
+  played_in_turn(start, spelled(runs), repeated(run.figure, run.count.value()))
+  scale_is_kept(reached, -1, repeated(run.figure, run.count.value()))
+  leap_is_right(reached, run.figure, run.count.value())
 }

@@ -1,0 +1,69 @@
+// Euclid's algorithm, which finds the moves that undo a tangle.
+//
+// Write a negative fraction as -a/b. A twist makes it -(a - b)/b, and a bottom twist makes it
+// -a/(b - a). So each quotient in Euclid's algorithm is the length of a run.
+import big { Integer, Nat }
+import ./fraction { Fraction }
+import ./model { Ratio, alike, played }
+import ./moves { Run, repeated, spelled }
+
+pub fn undoing_moves(fraction: Fraction) -> List<Run> {
+  claim model.is_zero(played(fraction.ratio(), spelled(result)))
+  claim terminates
+
+  moves_to_zero(fraction.top, fraction.bottom)
+}
+
+// The fraction top/bottom needn't be reduced.
+fn moves_to_zero(top: Integer, bottom: Integer) -> List<Run> {
+  proved require top.value() != 0 or bottom.value() != 0
+  claim model.is_zero(played(Ratio { top: top.value(), bottom: bottom.value() }, spelled(result)))
+  claim terminates
+
+  spec start = Ratio { top: top.value(), bottom: bottom.value() }
+  var runs = List<Run>(), a = top.magnitude, b = bottom.magnitude
+
+  // A rotation makes a positive fraction negative, and makes infinity zero.
+  if not top.is_zero() and (bottom.is_zero() or top.negative == bottom.negative) {
+    proof model.leap_after(start, runs, Run.once(:rotate), start)
+    runs.push(Run.once(:rotate))
+    swap(edit a, edit b)
+  }
+
+  while not a.is_zero() {
+    invariant b.value() > 0
+    invariant alike(played(start, spelled(runs)), Ratio { top: -a.value(), bottom: b.value() })
+    decreases a.value() + b.value()
+
+    spec before = Ratio { top: -a.value(), bottom: b.value() }
+    run = divide(edit a, edit b)
+    proof model.leap_after(start, runs, run, before)
+    runs.push(run)
+  }
+
+  runs
+}
+
+// Takes the smaller of a and b from the larger as often as it can, and returns the run that does
+// the same to -a/b.
+fn divide(edit a: Nat, edit b: Nat) -> Run {
+  proved require a.value() > 0 and b.value() > 0
+  claim b.value() > 0 and a.value() + b.value() < (old a).value() + (old b).value()
+  claim Ratio { top: -a.value(), bottom: b.value() } == model.leaped(
+    Ratio { top: -(old a).value(), bottom: (old b).value() },
+    result.figure,
+    result.count.value(),
+  )
+
+  if a.compare(b) >= 0 {
+    division = a.div_rem(b) else panic("b is positive")
+    a = division.remainder
+    return Run { figure: :twist, count: division.quotient }
+  }
+
+  // This leaves b at least 1. Taking it to 0 would end at infinity, and not at zero.
+  one = Nat.from_u64(1)
+  division = b.checked_sub(one)?.div_rem(a) else panic("a and b are positive")
+  b = division.remainder.add(one)
+  Run { figure: :bottom_twist, count: division.quotient }
+}
