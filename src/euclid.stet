@@ -1,4 +1,4 @@
-// Euclid's algorithm, which finds the moves that undo a tangle.
+// Euclid's algorithm, which finds the moves that undo a tangle or tie one.
 //
 // Write a negative fraction as -a/b. A twist makes it -(a - b)/b, and a bottom twist makes it
 // -a/(b - a). So each quotient in Euclid's algorithm is the length of a run.
@@ -7,11 +7,28 @@ import ./fraction { Fraction }
 import ./model { Ratio, alike, played }
 import ./moves { Run, repeated, spelled }
 
+// A fraction to tie, as the leader gave it. It needn't be reduced.
+pub data Target { top: Integer, bottom: Integer } where not (top.is_zero() and bottom.is_zero())
+
+pub spec fn Target.ratio(self) -> Ratio { Ratio { top: @top.value(), bottom: @bottom.value() } }
+
 pub fn undoing_moves(fraction: Fraction) -> List<Run> {
   claim model.is_zero(played(fraction.ratio(), spelled(result)))
   claim terminates
 
   moves_to_zero(fraction.top, fraction.bottom)
+}
+
+// Returns moves that make the target from untangled ropes. They're the moves that undo its mirror
+// image, made in the opposite order.
+pub fn tying_moves(target: Target) -> List<Run> {
+  claim model.is_equal(played(model.untangled(), spelled(result)), target.ratio())
+  claim terminates
+
+  undoing = moves_to_zero(target.top.neg(), target.bottom)
+  proof moves.runs_reverse(undoing)
+  proof model.reversal_ties(target.ratio(), spelled(undoing))
+  undoing.reversed()
 }
 
 // The fraction top/bottom needn't be reduced.

@@ -23,3 +23,26 @@ test "a trillion twists are undone in three runs" {
 test "any tangle is undone" (figures: List<(Figure, SmallCount)>) {
   expect Fraction.tied_by(runs_of(figures) + undoing(figures)).top.is_zero()
 }
+
+fn target_of(top: Int, bottom: Int) -> Target {
+  Target { top: Integer.from_int(top), bottom: Integer.from_int(bottom) }
+}
+
+fn reduced(top: Int, bottom: Int) -> Text {
+  "{Fraction.tied_by(tying_moves(target_of(top, bottom)))}"
+}
+
+test "tying a target reduces it" {
+  expect reduced(6, 10) == "3/5"
+  expect reduced(6, -4) == "-3/2"
+  expect reduced(-6, -3) == "2"
+  expect reduced(0, -7) == "0"
+  expect reduced(-7, 0) == "infinity"
+}
+
+test "any target is tied" (top: Int, bottom: Int) {
+  if top == 0 and bottom == 0 { return }
+  target = target_of(top, bottom)
+  fraction = Fraction.tied_by(tying_moves(target))
+  expect fraction.top.mul(target.bottom) == target.top.mul(fraction.bottom)
+}

@@ -8,6 +8,8 @@ pub spec fn untangled() -> Ratio { Ratio { top: 0, bottom: 1 } }
 
 pub spec fn is_zero(ratio: Ratio) -> Bool { ratio.top == 0 and ratio.bottom != 0 }
 
+pub spec fn is_equal(a: Ratio, b: Ratio) -> Bool { a.top * b.bottom == b.top * a.bottom }
+
 // A twist adds one, and a rotation takes the negative reciprocal.
 pub spec fn moved(ratio: Ratio, move: Move) -> Ratio {
   match move {
@@ -64,4 +66,27 @@ pub proof fn leap_after(start: Ratio, runs: [Run], run: Run, reached: Ratio) {
   played_in_turn(start, spelled(runs), repeated(run.figure, run.count.value()))
   scale_is_kept(reached, -1, repeated(run.figure, run.count.value()))
   leap_is_right(reached, run.figure, run.count.value())
+}
+
+pub spec fn mirrored(ratio: Ratio) -> Ratio { Ratio { top: -ratio.top, bottom: ratio.bottom } }
+
+// Seen in a mirror, each move takes itself back.
+proof fn mirror_retraces(ratio: Ratio, moves: [Move]) {
+  claim played(mirrored(played(ratio, moves)), moves.reversed()) == mirrored(ratio)
+  decreases moves.size
+
+  if moves.last() is some(last) {
+    earlier = moves[..moves.size - 1]
+    mirror_retraces(ratio, earlier)
+    prove moves.reversed() == [last] + earlier.reversed()
+    played_in_turn(mirrored(played(ratio, moves)), [last], earlier.reversed())
+  }
+}
+
+pub proof fn reversal_ties(target: Ratio, undoing: [Move]) {
+  require is_zero(played(mirrored(target), undoing))
+  claim is_equal(played(untangled(), undoing.reversed()), target)
+
+  mirror_retraces(mirrored(target), undoing)
+  scale_is_kept(untangled(), played(mirrored(target), undoing).bottom, undoing.reversed())
 }

@@ -30,3 +30,29 @@ pub spec fn spelled(runs: [Run]) -> [Move] {
   last = runs.last() else return []
   spelled(runs[..runs.size - 1]) + repeated(last.figure, last.count.value())
 }
+
+// Every figure reads the same in both directions, so to reverse the moves is to reverse the runs.
+pub proof fn runs_reverse(runs: [Run]) {
+  claim spelled(runs.reversed()) == spelled(runs).reversed()
+  decreases runs.size
+
+  if runs.last() is some(last) {
+    earlier = runs[..runs.size - 1]
+    runs_reverse(earlier)
+    prove runs.reversed() == [last] + earlier.reversed()
+    spelled_in_turn([last], earlier.reversed())
+    run_is_palindrome(last.figure, last.count.value())
+  }
+}
+
+proof fn spelled_in_turn(first: [Run], second: [Run]) {
+  claim spelled(first + second) == spelled(first) + spelled(second)
+}
+
+proof fn run_is_palindrome(figure: Figure, count: Int) {
+  claim repeated(figure, count).reversed() == repeated(figure, count)
+  claim figure.moves() + repeated(figure, count) == repeated(figure, count) + figure.moves()
+  decreases count
+
+  if count > 0 { run_is_palindrome(figure, count - 1) }
+}
