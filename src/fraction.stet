@@ -6,6 +6,7 @@ import ./moves { Run, repeated, spelled }
 // Infinity is 1/0. The numbers have no limit, since 200 moves can overflow 64 bits.
 pub type Fraction { pub readonly top: Integer, pub readonly bottom: Integer }
   claim @bottom.value() > 0 or (@bottom.value() == 0 and @top.value() > 0)
+  claim model.is_reduced(Ratio { top: @top.value(), bottom: @bottom.value() })
 
 pub spec fn Fraction.ratio(self) -> Ratio { Ratio { top: @top.value(), bottom: @bottom.value() } }
 
@@ -23,6 +24,7 @@ Fraction is Shown {
 pub fn Fraction.tied_by(runs: [Run]) -> Fraction {
   claim alike(result.ratio(), played(model.untangled(), spelled(runs)))
 
+  prove model.make_one(model.Multiples { of_top: 0, of_bottom: 1 }, model.untangled())
   var fraction = Fraction { top: Integer.from_int(0), bottom: Integer.from_int(1) }
   for at, run in runs {
     invariant alike(fraction.ratio(), played(model.untangled(), spelled(runs[..at])))
@@ -44,6 +46,7 @@ pub fn Fraction.after(take self, run: Run) -> Fraction {
   claim alike(result.ratio(), played((old self).ratio(), repeated(run.figure, run.count.value())))
 
   proof model.leap_is_right(@ratio(), run.figure, run.count.value())
+  proof model.leap_stays_reduced(@ratio(), run.figure, run.count.value())
   count = run.count.to_integer()
   match run.figure {
     :twist => with_sign_on_top(@top.add(count.mul(@bottom)), @bottom)
@@ -52,10 +55,24 @@ pub fn Fraction.after(take self, run: Run) -> Fraction {
   }
 }
 
+pub fn Fraction.is_same(self, other: Fraction) -> Bool {
+  claim result == (@ratio() == other.ratio())
+
+  // Two tangles with one value are never told apart by how it's written.
+  claim result == model.is_equal(@ratio(), other.ratio()) by {
+    if model.is_equal(@ratio(), other.ratio()) {
+      model.reduced_form_is_unique(@ratio(), other.ratio())
+    }
+  }
+
+  @top.compare(other.top) == 0 and @bottom.compare(other.bottom) == 0
+}
+
 fn with_sign_on_top(take top: Integer, take bottom: Integer) -> Fraction {
-  proved require top.value() != 0 or bottom.value() != 0
+  proved require model.is_reduced(Ratio { top: top.value(), bottom: bottom.value() })
   claim alike(result.ratio(), Ratio { top: top.value(), bottom: bottom.value() })
 
+  proof model.signs_stay_reduced(Ratio { top: top.value(), bottom: bottom.value() })
   if bottom.negative or (bottom.is_zero() and top.negative) {
     Fraction { top: top.neg(), bottom: bottom.neg() }
   } else {

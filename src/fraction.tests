@@ -40,3 +40,19 @@ test "runs do what their moves do one at a time" (figures: List<(Figure, SmallCo
   expect fraction.top.mul(bottom) == top.mul(fraction.bottom)
   expect fraction.top.magnitude.gcd(fraction.bottom.magnitude) == Nat.from_u64(1)
 }
+
+fn are_same(first: [(Figure, SmallCount)], second: [(Figure, SmallCount)]) -> Bool {
+  Fraction.tied_by(runs_of(first)).is_same(Fraction.tied_by(runs_of(second)))
+}
+
+test "different moves can make the same tangle" {
+  expect are_same([(:rotate, 2)], [])
+  expect are_same([(:rotate, 1)], [(:rotate, 3), (:twist, 4)])
+  expect are_same([(:twist, 2), (:rotate, 1), (:twist, 1)], [(:twist, 1), (:bottom_twist, 1)])
+}
+
+test "a tangle differs from its mirror image and its reciprocal" {
+  expect not are_same([(:twist, 1)], [(:twist, 1), (:rotate, 1)])
+  expect not are_same([(:twist, 2)], [(:twist, 1), (:bottom_twist, 1)])
+  expect not are_same([], [(:rotate, 1)])
+}

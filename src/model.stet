@@ -10,6 +10,17 @@ pub spec fn is_zero(ratio: Ratio) -> Bool { ratio.top == 0 and ratio.bottom != 0
 
 pub spec fn is_equal(a: Ratio, b: Ratio) -> Bool { a.top * b.bottom == b.top * a.bottom }
 
+// Two numbers have no common factor exactly when multiples of them add up to 1.
+pub spec data Multiples { of_top: Int, of_bottom: Int }
+
+pub spec fn make_one(multiples: Multiples, ratio: Ratio) -> Bool {
+  multiples.of_top * ratio.top + multiples.of_bottom * ratio.bottom == 1
+}
+
+pub spec fn is_reduced(ratio: Ratio) -> Bool {
+  any multiples: Multiples { make_one(multiples, ratio) }
+}
+
 // A twist adds one, and a rotation takes the negative reciprocal.
 pub spec fn moved(ratio: Ratio, move: Move) -> Ratio {
   match move {
@@ -89,4 +100,58 @@ pub proof fn reversal_ties(target: Ratio, undoing: [Move]) {
 
   mirror_retraces(mirrored(target), undoing)
   scale_is_kept(untangled(), played(mirrored(target), undoing).bottom, undoing.reversed())
+}
+
+// No move brings in a common factor, so a tangle's fraction never needs reducing.
+pub proof fn leap_stays_reduced(ratio: Ratio, figure: Figure, count: Int) {
+  require is_reduced(ratio)
+  claim is_reduced(leaped(ratio, figure, count))
+
+  prove every m: Multiples {
+    if make_one(m, ratio) { is_reduced(leaped(ratio, figure, count)) }
+  } by {
+    next = match figure {
+      :twist => Multiples { ..m, of_bottom: m.of_bottom - count * m.of_top }
+      :rotate => if count % 2 == 0 {
+        m
+      } else {
+        Multiples { of_top: -m.of_bottom, of_bottom: m.of_top }
+      }
+      :bottom_twist => Multiples { ..m, of_top: m.of_top - count * m.of_bottom }
+    }
+
+    prove make_one(next, leaped(ratio, figure, count))
+  }
+}
+
+pub proof fn signs_stay_reduced(ratio: Ratio) {
+  require is_reduced(ratio)
+  claim is_reduced(scaled(ratio, -1))
+
+  prove every m: Multiples {
+    if make_one(m, ratio) { is_reduced(scaled(ratio, -1)) }
+  } by {
+    prove make_one(Multiples { of_top: -m.of_top, of_bottom: -m.of_bottom }, scaled(ratio, -1))
+  }
+}
+
+// Equal fractions are multiples of their reduced form. If both are reduced, each is a multiple of
+// the other.
+pub proof fn reduced_form_is_unique(a: Ratio, b: Ratio) {
+  require is_reduced(a), is_reduced(b), is_equal(a, b)
+  claim alike(a, b)
+
+  prove every m: Multiples {
+    if make_one(m, a) { alike(a, b) }
+  } by {
+    prove every n: Multiples {
+      if make_one(n, b) { alike(a, b) }
+    } by {
+      up = m.of_top * b.top + m.of_bottom * b.bottom
+      down = n.of_top * a.top + n.of_bottom * a.bottom
+      prove b == scaled(a, up)
+      prove up * down == 1
+      prove up == 1 or up == -1
+    }
+  }
 }
