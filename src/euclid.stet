@@ -3,9 +3,10 @@
 // Write a negative fraction as -a/b. A twist makes it -(a - b)/b, and a bottom twist makes it
 // -a/(b - a). So each quotient in Euclid's algorithm is the length of a run.
 import big { Integer, Nat }
+import ./distance { descent, descent_by_bottom_twists, descent_by_twists, distance, no_shortcut }
 import ./fraction { Fraction }
 import ./model { Ratio, alike, played }
-import ./moves { Run, repeated, spelled }
+import ./moves { Move, Run, repeated, spelled }
 
 // A fraction to tie, as the leader gave it. It needn't be reduced.
 pub data Target { top: Integer, bottom: Integer } where not (top.is_zero() and bottom.is_zero())
@@ -14,9 +15,17 @@ pub spec fn Target.ratio(self) -> Ratio { Ratio { top: @top.value(), bottom: @bo
 
 pub fn undoing_moves(fraction: Fraction) -> List<Run> {
   claim model.is_zero(played(fraction.ratio(), spelled(result)))
+  claim spelled(result).size == distance(fraction.ratio())
   claim terminates
 
   moves_to_zero(fraction.top, fraction.bottom)
+}
+
+pub proof fn undoing_is_shortest(fraction: Fraction, other: [Move]) {
+  require model.is_zero(played(fraction.ratio(), other))
+  claim spelled(undoing_moves(fraction)).size <= other.size
+
+  no_shortcut(fraction.ratio(), other)
 }
 
 // Returns moves that make the target from untangled ropes. They're the moves that undo its mirror
@@ -35,6 +44,7 @@ pub fn tying_moves(target: Target) -> List<Run> {
 fn moves_to_zero(top: Integer, bottom: Integer) -> List<Run> {
   proved require top.value() != 0 or bottom.value() != 0
   claim model.is_zero(played(Ratio { top: top.value(), bottom: bottom.value() }, spelled(result)))
+  claim spelled(result).size == distance(Ratio { top: top.value(), bottom: bottom.value() })
   claim terminates
 
   spec start = Ratio { top: top.value(), bottom: bottom.value() }
@@ -50,6 +60,7 @@ fn moves_to_zero(top: Integer, bottom: Integer) -> List<Run> {
   while not a.is_zero() {
     invariant b.value() > 0
     invariant alike(played(start, spelled(runs)), Ratio { top: -a.value(), bottom: b.value() })
+    invariant spelled(runs).size + descent(a.value(), b.value()) == distance(start)
     decreases a.value() + b.value()
 
     spec before = Ratio { top: -a.value(), bottom: b.value() }
@@ -71,9 +82,12 @@ fn divide(edit a: Nat, edit b: Nat) -> Run {
     result.figure,
     result.count.value(),
   )
+  claim descent((old a).value(), (old b).value())
+    == repeated(result.figure, result.count.value()).size + descent(a.value(), b.value())
 
   if a.compare(b) >= 0 {
     division = a.div_rem(b) else panic("b is positive")
+    proof descent_by_twists(division.remainder.value(), b.value(), division.quotient.value())
     a = division.remainder
     return Run { figure: :twist, count: division.quotient }
   }
@@ -82,5 +96,6 @@ fn divide(edit a: Nat, edit b: Nat) -> Run {
   one = Nat.from_u64(1)
   division = b.checked_sub(one)?.div_rem(a) else panic("a and b are positive")
   b = division.remainder.add(one)
+  proof descent_by_bottom_twists(a.value(), b.value(), division.quotient.value())
   Run { figure: :bottom_twist, count: division.quotient }
 }

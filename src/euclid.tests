@@ -46,3 +46,23 @@ test "any target is tied" (top: Int, bottom: Int) {
   fraction = Fraction.tied_by(tying_moves(target))
   expect fraction.top.mul(target.bottom) == target.top.mul(fraction.bottom)
 }
+
+// The tangles are visited in order of how many moves it takes to tie them.
+test "no search finds a shorter way to tie a tangle" {
+  var newest: List<Fraction> = [Fraction.tied_by([])], seen = Set<Text>()
+  for depth in 0..=12 {
+    var next = List<Fraction>()
+    for fraction in newest {
+      if seen.has("{fraction}") { continue }
+      seen.add("{fraction}")
+      tying = tying_moves(Target { top: fraction.top, bottom: fraction.bottom })
+      expect moves.count_moves(tying) == Nat.from_u64(u64(depth))
+      next.push(fraction.after(Run.once(:twist)))
+      next.push(fraction.after(Run.once(:rotate)))
+    }
+
+    newest = next
+  }
+
+  expect seen.size == 217
+}

@@ -22,6 +22,8 @@ pub data Run { figure: Figure, count: big.Nat }
 pub fn Run.once(figure: Figure) -> Run { Run { figure, count: big.Nat.from_u64(1) } }
 
 pub spec fn repeated(figure: Figure, count: Int) -> [Move] {
+  claim result.size == max(count, 0) * figure.moves().size
+
   if count <= 0 { [] } else { repeated(figure, count - 1) + figure.moves() }
 }
 
@@ -29,6 +31,19 @@ pub spec fn repeated(figure: Figure, count: Int) -> [Move] {
 pub spec fn spelled(runs: [Run]) -> [Move] {
   last = runs.last() else return []
   spelled(runs[..runs.size - 1]) + repeated(last.figure, last.count.value())
+}
+
+pub fn count_moves(runs: [Run]) -> big.Nat {
+  claim result.value() == spelled(runs).size
+
+  var total = big.Nat.zero()
+  for at, run in runs {
+    invariant total.value() == spelled(runs[..at]).size
+
+    total = total.add(run.count.mul(big.Nat.from_u64(u64(run.figure.moves().size))))
+  }
+
+  total
 }
 
 // Every figure reads the same in both directions, so to reverse the moves is to reverse the runs.
