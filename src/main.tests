@@ -1,0 +1,57 @@
+// These tests run the real main on a simulated machine.
+import server/scenarios { CommandResult, run_command }
+
+fn with_tool(scene: fn()) { scenarios.run(main, autostart: false, scene) }
+
+fn expect_start(arguments: Str, start: Str) {
+  ran = run_command(arguments)
+  expect ran.exit_code == 0 and ran.stderr == ""
+  expect ran.stdout.first_bytes(start.size) == start
+}
+
+test "show gives the fraction, and the moves that tie and undo it" with scenarios {
+  with_tool(() => {
+    expect_start(
+      "show T T R T",
+      "Fraction: 1/2\nTo tie:   T T R T  (4 moves)\nTo undo:  R TT  (3 moves)\n",
+    )
+    expect_start(
+      "show -4/2",
+      "Fraction: -2\nTo tie:   T TRT R  (5 moves)\nTo undo:  TT  (2 moves)\n",
+    )
+    expect_start(
+      "show infinity",
+      "Fraction: infinity\nTo tie:   R  (1 move)\nTo undo:  R  (1 move)\n",
+    )
+    expect_start("show 0", "Fraction: 0\nTo tie:   no moves\nTo undo:  no moves\n")
+  })
+}
+
+test "same compares reduced fractions" with scenarios {
+  with_tool(() => {
+    expect run_command("same TTRT 2/4")
+      == CommandResult { stdout: "The same tangle: both are 1/2.\n" }
+    expect run_command("same TRTRTR ''")
+      == CommandResult { stdout: "The same tangle: both are 0.\n" }
+    expect run_command("same RTT -1/0")
+      == CommandResult { stdout: "The same tangle: both are infinity.\n" }
+    expect run_command("same TR RT") == CommandResult {
+      exit_code: 1,
+      stdout: "Different tangles: the first is -1, and the second is infinity.\n",
+    }
+  })
+}
+
+test "a mistake exits with 2, and prints no answer" with scenarios {
+  with_tool(() => {
+    expect run_command("show TTX") == CommandResult {
+      exit_code: 2,
+      stderr: "untangle: expected a move such as T, R, T5 or (TRT)5 at \"X\"\n",
+    }
+
+    expect run_command("same T 0/0")
+      == CommandResult { exit_code: 2, stderr: "untangle: no tangle has the fraction 0/0\n" }
+    misused = run_command(each("", "show", "same T", "same T T T", "knot T"))
+    expect misused.exit_code == 2 and misused.stdout == ""
+  })
+}
