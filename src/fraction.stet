@@ -25,17 +25,19 @@ pub fn Fraction.tied_by(runs: [Run]) -> Fraction {
   claim alike(result.ratio(), played(model.untangled(), spelled(runs)))
 
   prove model.make_one(model.Multiples { of_top: 0, of_bottom: 1 }, model.untangled())
-  var fraction = Fraction { top: Integer.from_int(0), bottom: Integer.from_int(1) }
-  for at, run in runs {
-    invariant alike(fraction.ratio(), played(model.untangled(), spelled(runs[..at])))
+  Fraction { top: Integer.from_int(0), bottom: Integer.from_int(1) }.after_all(runs)
+}
 
-    spec so_far = played(model.untangled(), spelled(runs[..at]))
-    proof model.played_in_turn(
-      model.untangled(),
-      spelled(runs[..at]),
-      repeated(run.figure, run.count.value()),
-    )
-    proof model.scale_is_kept(so_far, -1, repeated(run.figure, run.count.value()))
+pub fn Fraction.after_all(self, runs: [Run]) -> Fraction {
+  claim alike(result.ratio(), played(@ratio(), spelled(runs)))
+
+  var fraction = self
+  for at, run in runs {
+    invariant alike(fraction.ratio(), played(@ratio(), spelled(runs[..at])))
+
+    spec singles = repeated(run.figure, run.count.value())
+    proof model.played_in_turn(@ratio(), spelled(runs[..at]), singles)
+    proof model.scale_is_kept(played(@ratio(), spelled(runs[..at])), -1, singles)
     fraction = fraction.after(run)
   }
 

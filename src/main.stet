@@ -2,25 +2,39 @@
 import cli
 import io
 import system
+import ./names { Names, Roll }
 import ./notation
 import ./report
 
 // Tracks two tangled ropes as a fraction, and finds the moves that undo them.
 //
 // A tangle is the moves that tie it, such as TTRT or "T5 R (TRT)3", or its fraction, such as -3/5
-// or infinity. T is a twist, which adds one. R is a rotation, which takes the negative reciprocal.
+// or infinity. Seen from above, the ropes start out level, one along the top and one along the
+// bottom.
+//   T  Twist: the two on the right swap, with the bottom one's rope going over. This adds one.
+//   R  Rotate: everyone moves one place clockwise. This takes the negative reciprocal.
 type Command =
-  | show(tangle: Words)              // print a tangle, and the moves that tie and undo it
+  // print a tangle, who stands where, and the moves that tie and undo it
+  | show(tangle: Words, Show)
   | same(first: Text, second: Text)  // say whether two tangles are the same, and exit with 1 if not
 
 type Words = List<Text> where it.size > 0
 
+data Show {
+  names: Roll = "Ann,Ben,Cat,Dan",  // who starts where, clockwise from the top left
+  steps: StepLimit = 40,            // list up to N undoing moves one by one
+}
+
+type StepLimit = Int where 0 <= it <= 1_000_000
+
 Command is cli.Cli
+Show is cli.Cli { names as "--names A,B,C,D", steps as "--steps N" }
 
 fn run(command: Command) -> u8 {
   match command {
-    :show(words) => {
-      report.show(notation.parse(words.join(" ")).tying_moves())
+    :show(words, show) => {
+      layout = report.Layout { names: Names(show.names), max_steps: show.steps }
+      report.show(notation.parse(words.join(" ")).tying_moves(), layout)
       0
     }
     :same(first, second) => {

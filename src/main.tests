@@ -51,7 +51,54 @@ test "a mistake exits with 2, and prints no answer" with scenarios {
 
     expect run_command("same T 0/0")
       == CommandResult { exit_code: 2, stderr: "untangle: no tangle has the fraction 0/0\n" }
-    misused = run_command(each("", "show", "same T", "same T T T", "knot T"))
+    misused = run_command(
+      each(
+        "",
+        "show",
+        "same T",
+        "same T T T",
+        "knot T",
+        "show T --names a,b,c",
+        "show T --steps -1",
+      )
+    )
     expect misused.exit_code == 2 and misused.stdout == ""
   })
+}
+
+fn expect_end(arguments: Str, lines: Str) {
+  ran = run_command(arguments)
+  expect ran.exit_code == 0 and ran.stderr == ""
+  expect ran.stdout.last_bytes(lines.size + 1) == "{lines}\n"
+}
+
+test "show lists where everyone stands after each undoing move" with scenarios {
+  with_tool(
+    () => expect_end(
+      "show TTRT --names Alexandria,Bo,美咲,Di",
+      """
+        Step  Move    Top left    Top right   Bottom right  Bottom left  Fraction
+         now          Di          Bo          Alexandria    美咲         1/2
+           1  rotate  美咲        Di          Bo            Alexandria   -2
+           2  twist   美咲        Bo          Di            Alexandria   -1
+           3  twist   美咲        Di          Bo            Alexandria   0
+        """,
+    )
+  )
+}
+
+test "a long list of steps skips to its end" with scenarios {
+  with_tool(
+    () => expect_end(
+      "show T1000 --steps 2",
+      """
+        Step  Move    Top left  Top right  Bottom right  Bottom left  Fraction
+         now          Ann       Ben        Cat           Dan          1000
+           1  rotate  Dan       Ann        Ben           Cat          -1/1000
+           2  twist   Dan       Ben        Ann           Cat          999/1000
+        (use --steps to see more)
+         end          Ben       Ann        Cat           Dan          0
+        """,
+    )
+  )
 }

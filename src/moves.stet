@@ -21,6 +21,13 @@ pub data Run { figure: Figure, count: big.Nat }
 
 pub fn Run.once(figure: Figure) -> Run { Run { figure, count: big.Nat.from_u64(1) } }
 
+pub fn Run.single(move: Move) -> Run {
+  match move {
+    :twist => Run.once(:twist)
+    :rotate => Run.once(:rotate)
+  }
+}
+
 pub spec fn repeated(figure: Figure, count: Int) -> [Move] {
   claim result.size == max(count, 0) * figure.moves().size
 
@@ -44,6 +51,21 @@ pub fn count_moves(runs: [Run]) -> big.Nat {
   }
 
   total
+}
+
+// Returns the single moves that the runs begin with, up to `limit` of them.
+pub fn first_moves(runs: [Run], limit: Size) -> List<Move> {
+  var singles = List<Move>()
+  for run in runs {
+    var done: u64 = 0
+    while singles.size < limit and big.Nat.from_u64(done) != run.count {
+      singles.extend(run.figure.moves())
+      done += 1
+    }
+  }
+
+  singles.truncate(limit)
+  singles
 }
 
 // Every figure reads the same in both directions, so to reverse the moves is to reverse the runs.

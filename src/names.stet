@@ -1,0 +1,37 @@
+// What the four people are called.
+import printf
+import unicode
+import ./places { Person, Places }
+
+// The names as they're typed, clockwise from the top left at the start.
+pub type Roll = Text where is_roll(it), "has to be four different names, with commas between them"
+
+fn split_names(typed: Str) -> List<Text> {
+  typed.split(',').map(name => printf.replace_control_chars(unicode.trim(name)))
+}
+
+fn is_roll(typed: Str) -> Bool {
+  names = split_names(typed)
+  names.size == 4 and Set.of(names).size == 4 and not names.has("")
+}
+
+pub type Names { by_person: List<Text> } where by_person.size == 4
+
+pub fn Names.new(roll: Roll) -> Names { Names { by_person: split_names(roll) } }
+
+pub fn Names.of(self, person: Person) -> Str { @by_person[person] }
+
+pub fn Names.clockwise(self, places: Places) -> List<Text> {
+  places.clockwise().map(person => @by_person[person])
+}
+
+// Returns how many of the terminal's columns the widest name takes.
+pub fn Names.width(self) -> Int {
+  @by_person.map(name => unicode.display_width(name)).max() else panic("there are four names")
+}
+
+test "a roll has four different names" {
+  expect Names(" Jo Ann, Bo,美咲子さん,Al ").by_person == ["Jo Ann", "Bo", "美咲子さん", "Al"]
+  expect Names("Jo Ann,Bo,美咲子さん,Al").width() == 10
+  expect not is_roll(each("", "a,b,c", "a,b,c,d,e", "a,b,c, a", "a,b, ,d"))
+}
