@@ -57,6 +57,14 @@ pub fn Fraction.after(take self, run: Run) -> Fraction {
   }
 }
 
+// Returns the tangle that has every crossing the other way, whose fraction is the negative.
+pub fn Fraction.mirrored(self) -> Fraction {
+  claim alike(result.ratio(), model.mirrored(@ratio()))
+
+  proof model.mirror_stays_reduced(@ratio())
+  with_sign_on_top(@top.neg(), @bottom)
+}
+
 pub fn Fraction.is_same(self, other: Fraction) -> Bool {
   claim result == (@ratio() == other.ratio())
 

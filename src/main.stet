@@ -2,6 +2,7 @@
 import cli
 import io
 import system
+import ./diagram
 import ./names { Names, Roll }
 import ./notation
 import ./report
@@ -23,17 +24,26 @@ type Words = List<Text> where it.size > 0
 data Show {
   names: Roll = "Ann,Ben,Cat,Dan",  // who starts where, clockwise from the top left
   steps: StepLimit = 40,            // list up to N undoing moves one by one
+  size: diagram.Limit = 10,         // draw up to N crossings across, and N down
 }
 
 type StepLimit = Int where 0 <= it <= 1_000_000
 
 Command is cli.Cli
-Show is cli.Cli { names as "--names A,B,C,D", steps as "--steps N" }
+
+Show is cli.Cli {
+  names as "--names A,B,C,D", steps as "--steps N", size as "--size N"
+}
 
 fn run(command: Command) -> u8 {
   match command {
     :show(words, show) => {
-      layout = report.Layout { names: Names(show.names), max_steps: show.steps }
+      layout = report.Layout {
+        names: Names(show.names),
+        max_steps: show.steps,
+        max_crossings: show.size,
+      }
+
       report.show(notation.parse(words.join(" ")).tying_moves(), layout)
       0
     }

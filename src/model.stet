@@ -135,6 +135,17 @@ pub proof fn signs_stay_reduced(ratio: Ratio) {
   }
 }
 
+pub proof fn mirror_stays_reduced(ratio: Ratio) {
+  require is_reduced(ratio)
+  claim is_reduced(mirrored(ratio))
+
+  prove every m: Multiples {
+    if make_one(m, ratio) { is_reduced(mirrored(ratio)) }
+  } by {
+    prove make_one(Multiples { ..m, of_top: -m.of_top }, mirrored(ratio))
+  }
+}
+
 // Equal fractions are multiples of their reduced form. If both are reduced, each is a multiple of
 // the other.
 pub proof fn reduced_form_is_unique(a: Ratio, b: Ratio) {

@@ -1,6 +1,7 @@
 // What the commands print.
 import big { Nat }
 import unicode
+import ./diagram
 import ./euclid
 import ./fraction { Fraction }
 import ./model
@@ -9,7 +10,7 @@ import ./names { Names }
 import ./notation
 import ./places { Places }
 
-pub data Layout { names: Names, max_steps: Size }
+pub data Layout { names: Names, max_steps: Size, max_crossings: diagram.Limit }
 
 // Describes the tangle that `tying` makes from untangled ropes, and how to undo it.
 pub fn show(tying: [Run], layout: Layout) {
@@ -19,7 +20,14 @@ pub fn show(tying: [Run], layout: Layout) {
   Console.print("To tie:   {describe_moves(tying)}")
   Console.print("To undo:  {describe_moves(undoing)}")
   Console.print("")
-  print_steps(fraction, places.start.after(tying), undoing, layout)
+
+  standing = places.start.after(tying)
+  for line in diagram.draw(fraction, standing, layout.names, layout.max_crossings) {
+    Console.print(line)
+  }
+
+  Console.print("")
+  print_steps(fraction, standing, undoing, layout)
 }
 
 fn describe_moves(runs: [Run]) -> Text {

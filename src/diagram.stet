@@ -1,0 +1,185 @@
+// The crossing diagram of a tangle.
+//
+// It's built from the inside out. Each crossing twists either the two right ends or the two bottom
+// ends, and they all slope the same way, so the diagram has no needless crossings.
+import unicode
+import ./canvas { Axis, Canvas, Point, Rope }
+import ./fraction { Fraction }
+import ./moves { Figure, Run }
+import ./names { Names }
+import ./places { Person, Places }
+
+// How many crossings are drawn across, and how many down.
+pub type Limit = Int where 1 <= it <= 500
+
+// The side that a crossing is added to, and the figure that takes it off a negative tangle.
+table Side | figure: Figure {
+  right    | :twist
+  bottom   | :bottom_twist
+}
+
+// Crossings, outermost first, around a core. That's zero or infinity if they all fit.
+type Shape { crossings: List<Side>, core: Fraction, is_positive: Bool }
+
+// Takes off crossings as Euclid's algorithm does, up to `limit` from each side.
+fn shape_of(fraction: Fraction, limit: Limit) -> Shape {
+  is_positive = not fraction.top.negative
+  var core = if is_positive { fraction.mirrored() } else { fraction }, crossings = List<Side>()
+  while has_crossings(core) {
+    side: Side = match core.top.magnitude.compare(core.bottom.magnitude) {
+      1 => :right
+      -1 => :bottom
+      else => crossings.last() else :right  // The last one could be on either side.
+    }
+
+    if crossings.count(each => each == side) == limit { break }
+    crossings.push(side)
+    core = core.after(Run.once(side.figure))
+  }
+
+  Shape { crossings, core: if is_positive { core.mirrored() } else { core }, is_positive }
+}
+
+fn has_crossings(fraction: Fraction) -> Bool {
+  not fraction.top.is_zero() and not fraction.bottom.is_zero()
+}
+
+// A tangle whose four ends are at the corners of a rectangle, with the top left at the origin. It
+// keeps the rope at each of the three ends that move as crossings are added.
+type Drawing {
+  canvas: Canvas,
+  width: Int,
+  height: Int,
+  top_right: Rope,
+  bottom_right: Rope,
+  bottom_left: Rope,
+}
+
+// `rope` is the one at the top left. Where its other end is depends on which parts are odd.
+fn draw_core(shape: Shape, rope: Rope) -> Drawing {
+  core = shape.core
+  (top_is_odd, bottom_is_odd) = (core.top.magnitude.is_odd(), core.bottom.magnitude.is_odd())
+  (width, height) = if shape.crossings.is_empty() {
+    (4, 2)
+  } else if has_crossings(core) {
+    (2, 2)
+  } else if core.top.is_zero() {
+    (0, 2)
+  } else {
+    (2, 0)
+  }
+
+  var canvas = Canvas()
+  if has_crossings(core) {
+    for x in 0..=width {
+      for y in 0..=height { canvas.mark(Point { x, y }, :shade) }
+    }
+  } else {
+    side: Side = if core.top.is_zero() { :right } else { :bottom }
+    (length, span) = side.oriented(width, height)
+    canvas.lay(rope, side.path([(0, 0), (length, 0)]))
+    canvas.lay(rope.other(), side.path([(0, span), (length, span)]))
+  }
+
+  Drawing {
+    canvas,
+    width,
+    height,
+    top_right: if top_is_odd { rope.other() } else { rope },
+    bottom_right: if top_is_odd and bottom_is_odd { rope } else { rope.other() },
+    bottom_left: if bottom_is_odd { rope.other() } else { rope },
+  }
+}
+
+// A crossing at the bottom is one on the right with x and y swapped, which keeps its slope.
+fn Side.oriented(self, x: Int, y: Int) -> (Int, Int) {
+  if self == :right { (x, y) } else { (y, x) }
+}
+
+fn Side.point(self, along: Int, across: Int) -> Point {
+  (x, y) = @oriented(along, across)
+  Point { x, y }
+}
+
+fn Side.path(self, points: [(Int, Int)]) -> List<Point> {
+  points.map(((along, across)) => @point(along, across))
+}
+
+// In a positive crossing, the rope that runs from bottom left to top right is on top:
+//
+//     ───╮ ╭─
+//      ╭───╯
+//     ─╯ ╰───
+fn Drawing.add_crossing(edit self, side: Side, is_positive: Bool) {
+  (at, span) = side.oriented(@width, @height)
+  middle = span / 2
+  other_end = if side == :right { @top_right } else { @bottom_left }
+  @canvas.lay(other_end, side.path([(at, 0), (at + 2, 0), (at + 2, span), (at + 3, span)]))
+  @canvas.lay(@bottom_right, side.path([
+    (at, span),
+    (at + 1, span),
+    (at + 1, middle),
+    (at + 3, middle),
+    (at + 3, 0),
+  ]))
+
+  over: Axis = if (side == :right) == is_positive { :level } else { :upright }
+  @canvas.mark(side.point(at + 2, middle), :crossing(over))
+  match side {
+    :right => {
+      @width += 3
+      swap(edit @top_right, edit @bottom_right)
+    }
+    :bottom => {
+      @height += 3
+      swap(edit @bottom_left, edit @bottom_right)
+    }
+  }
+}
+
+fn rope_of(person: Person) -> Rope {
+  if person < 2 { :single } else { :double }
+}
+
+// Returns the diagram's lines, with each person's name beside the end that they hold. It has up to
+// `limit` crossings across and as many down, and shades over any others.
+pub fn draw(fraction: Fraction, standing: Places, names: Names, limit: Limit) -> List<Text> {
+  shape = shape_of(fraction, limit)
+  top_left = rope_of(standing.top_left)
+  var drawing = draw_core(shape, top_left)
+  for side in reverse shape.crossings { drawing.add_crossing(side, shape.is_positive) }
+
+  (width, height) = (drawing.width, drawing.height)
+  ends = [
+    (top_left, -1, 0),
+    (drawing.top_right, width, 0),
+    (drawing.bottom_right, width, height),
+    (drawing.bottom_left, -1, height),
+  ]
+  for (rope, x, y) in ends {
+    drawing.canvas.lay(rope, [Point { x, y }, Point { x: x + 1, y }])
+  }
+
+  var lines = List<Text>()
+  for y in 0..=height {
+    (left, right) = if y == 0 {
+      (names.of(standing.top_left), names.of(standing.top_right))
+    } else if y == height {
+      (names.of(standing.bottom_left), names.of(standing.bottom_right))
+    } else {
+      ("", "")
+    }
+
+    line = "{unicode.pad_start(left, names.width())} {drawing.canvas.row(y, -1, width + 1)} {right}"
+    lines.push(line.trim_end())
+  }
+
+  if has_crossings(shape.core) {
+    lines.extend([
+      "",
+      "The shaded box holds the tangle {shape.core}. Use --size to see more of it.",
+    ])
+  }
+
+  lines
+}
