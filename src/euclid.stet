@@ -2,6 +2,8 @@
 //
 // Write a negative fraction as -a/b. A twist makes it -(a - b)/b, and a bottom twist makes it
 // -a/(b - a). So each quotient in Euclid's algorithm is the length of a run.
+must only panic explicitly
+
 import big { Integer, Nat }
 import ./distance { descent, descent_by_bottom_twists, descent_by_twists, distance, no_shortcut }
 import ./fraction { Fraction }
@@ -17,6 +19,7 @@ pub fn undoing_moves(fraction: Fraction) -> List<Run> {
   claim model.is_zero(played(fraction.ratio(), spelled(result)))
   claim spelled(result).size == distance(fraction.ratio())
   claim terminates
+  claim never panics except ["deep recursion"]
 
   moves_to_zero(fraction.top, fraction.bottom)
 }
@@ -33,11 +36,34 @@ pub proof fn undoing_is_shortest(fraction: Fraction, other: [Move]) {
 pub fn tying_moves(target: Target) -> List<Run> {
   claim model.is_equal(played(model.untangled(), spelled(result)), target.ratio())
   claim terminates
+  claim never panics except ["deep recursion"]
 
   undoing = moves_to_zero(target.top.neg(), target.bottom)
   proof moves.runs_reverse(undoing)
   proof model.reversal_ties(target.ratio(), spelled(undoing))
   undoing.reversed()
+}
+
+// The fraction that's reported for a target has the target's value.
+pub proof fn target_is_kept(target: Target) {
+  claim model.is_equal(Fraction.tied_by(tying_moves(target)).ratio(), target.ratio())
+}
+
+// Ropes that are tied and then undone are untangled, judging by the moves alone.
+pub proof fn ropes_come_free(tying: [Run]) {
+  claim model.is_zero(
+    played(
+      played(model.untangled(), spelled(tying)),
+      spelled(undoing_moves(Fraction.tied_by(tying))),
+    )
+  )
+
+  fraction = Fraction.tied_by(tying)
+  model.scale_is_kept(
+    played(model.untangled(), spelled(tying)),
+    -1,
+    spelled(undoing_moves(fraction)),
+  )
 }
 
 // The fraction top/bottom needn't be reduced.
@@ -46,6 +72,7 @@ fn moves_to_zero(top: Integer, bottom: Integer) -> List<Run> {
   claim model.is_zero(played(Ratio { top: top.value(), bottom: bottom.value() }, spelled(result)))
   claim spelled(result).size == distance(Ratio { top: top.value(), bottom: bottom.value() })
   claim terminates
+  claim never panics except ["deep recursion"]
 
   spec start = Ratio { top: top.value(), bottom: bottom.value() }
   var runs = List<Run>(), a = top.magnitude, b = bottom.magnitude

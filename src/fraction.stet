@@ -1,4 +1,6 @@
 // A tangle's fraction, and how moves change it.
+must only panic explicitly
+
 import big { Integer, Nat }
 import ./model { Ratio, alike, played }
 import ./moves { Run, repeated, spelled }
@@ -23,6 +25,7 @@ Fraction is Shown {
 // Returns the tangle that the runs make from untangled ropes.
 pub fn Fraction.tied_by(runs: [Run]) -> Fraction {
   claim alike(result.ratio(), played(model.untangled(), spelled(runs)))
+  claim never panics except ["deep recursion"]
 
   prove model.make_one(model.Multiples { of_top: 0, of_bottom: 1 }, model.untangled())
   Fraction { top: Integer.from_int(0), bottom: Integer.from_int(1) }.after_all(runs)
@@ -30,6 +33,7 @@ pub fn Fraction.tied_by(runs: [Run]) -> Fraction {
 
 pub fn Fraction.after_all(self, runs: [Run]) -> Fraction {
   claim alike(result.ratio(), played(@ratio(), spelled(runs)))
+  claim never panics except ["deep recursion"]
 
   var fraction = self
   for at, run in runs {
@@ -67,6 +71,7 @@ pub fn Fraction.mirrored(self) -> Fraction {
 
 pub fn Fraction.is_same(self, other: Fraction) -> Bool {
   claim result == (@ratio() == other.ratio())
+  claim never panics
 
   // Two tangles with one value are never told apart by how it's written.
   claim result == model.is_equal(@ratio(), other.ratio()) by {

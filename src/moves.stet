@@ -1,4 +1,6 @@
 // The two permitted moves, and runs of them.
+must only panic explicitly
+
 import big
 
 pub type Move = twist | rotate

@@ -1,4 +1,6 @@
 // How moves and fractions are typed and printed. Whatever is printed can be typed back in.
+must only panic explicitly
+
 import big { Integer, Nat }
 import printf
 import scan
@@ -74,7 +76,9 @@ fn parse_moves(text: Str) -> List<Run> {
     scanner.skip_while(separators)
     if scanner.is_at_end() { return runs }
 
-    figure = eat_figure(edit scanner) else fail Mistake.not_a_move(text[scanner.offset()..])
+    figure =
+      eat_figure(edit scanner) else fail Mistake.not_a_move(text.last_bytes(scanner.remaining()))
+
     count = Nat.parse_decimal(scanner.eat_while(digits), system.no_limit)
     runs.push(Run { figure, count: count else Nat.from_u64(1) })
   }

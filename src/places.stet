@@ -1,4 +1,6 @@
 // Who stands where, as seen from above.
+must only panic explicitly
+
 import big { Nat }
 import ./moves { Figure, Move, Run, repeated, spelled }
 
