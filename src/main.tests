@@ -102,3 +102,48 @@ test "a long list of steps skips to its end" with scenarios {
     )
   )
 }
+
+// A plain model of the game, which makes one move at a time on small numbers.
+type Game { top: Int = 0, bottom: Int = 1, people: List<Text> = ["Ann", "Ben", "Cat", "Dan"] }
+
+fn Game.play(edit self, move: Str) {
+  match move {
+    "twist" => {
+      @top += @bottom
+      @people.swap(1, 2)
+    }
+    "rotate" => {
+      swap(edit @top, edit @bottom)
+      @top = -@top
+      last = @people.remove(3)
+      @people.insert(0, last)
+    }
+    else => panic("{move} isn't a permitted move")
+  }
+}
+
+fn Game.row(self) -> Text {
+  (top, bottom) = if @bottom < 0 { (-@top, -@bottom) } else { (@top, @bottom) }
+  fraction = if bottom == 0 { "infinity" } else if bottom == 1 { "{top}" } else { "{top}/{bottom}" }
+  "{@people.join(" ")} {fraction}"
+}
+
+type Calls = List<Bool> where it.size <= 40
+
+test "following the printed steps unties the ropes" (are_twists: Calls) with scenarios {
+  calls: List<Text> = are_twists.map(is_twist => if is_twist { "twist" } else { "rotate" })
+  with_tool(() => {
+    var game = Game {}
+    for call in calls { game.play(call) }
+
+    printed = run_command("show '{calls.join(" ")}' --steps 200").stdout
+    (_, some(steps)) = printed.cut_text("Fraction\n") else panic("there's no table")
+    for at, line in steps.lines() {
+      words = line.words().list()
+      if at > 0 { game.play(words[1]) }
+      expect words.last_items(5).join(" ") == game.row()
+    }
+
+    expect game.top == 0
+  })
+}

@@ -1,0 +1,34 @@
+#!/bin/sh
+# Runs the built program, $PROGRAM, on arguments about as long as Linux allows.
+set -eu
+
+repeat() { awk -v text="$1" -v count="$2" 'BEGIN { while (count-- > 0) printf "%s", text }'; }
+
+# Prints the moves on the line of the file `out` that begins with $1.
+moves() { sed -n "s/^$1: *\(.*\)  (.* moves)\$/\1/p" out; }
+
+# Checks that the printed moves, made one after the other, come to zero.
+expect_undone() {
+  moves 'To tie' > tying
+  moves 'To undo' > undoing
+  test -s tying
+  test -s undoing
+  "$PROGRAM" show $(cat tying undoing) > undone
+  test "$(head -n 1 undone)" = 'Fraction: 0'
+}
+
+# These moves make a fraction with 18,000 digits in each part.
+long=$(repeat T3R 43000)
+"$PROGRAM" show "$long" --size 500 > out
+expect_undone
+"$PROGRAM" same "$long" "$(sed -n 's/^Fraction: //p' out)" > verdict
+code=0
+"$PROGRAM" same "$long" "${long}T" > verdict || code=$?
+test "$code" = 1
+
+# This target takes more moves than could ever be listed.
+"$PROGRAM" show "$(repeat 9 130000)/7" > out
+expect_undone
+
+"$PROGRAM" show 1000000 --steps 1000000 > out
+tail -n 1 out | grep -q '^ *end .* 0$'
