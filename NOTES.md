@@ -16,3 +16,14 @@
 5. Infinity is a tangle like any other, and never causes a failure.
 6. Each of us is shown where the moves really leave us.
 7. The diagram shows the tangle that we're holding, with each rope in the right hands.
+
+## Other rules
+- There's one infinity, so `1/0`, `-3/0`, `inf` and `∞` are all the same. `0/0` is refused.
+- An empty sequence is the tangle 0.
+- For a target fraction, people stand where its "To tie" moves leave them.
+- Only the fraction decides whether tangles are the same, and not who stands where. Undoing a tangle
+  needn't put people back where they started.
+- A count comes straight after its move, and `(TRT)` is the only group that can have one.
+- `show` joins its arguments with spaces. Each of `same`'s two tangles has to be one argument.
+- The four names have to differ. `--steps` goes up to 1,000,000 and `--size` up to 500. Neither
+  shortens the "To undo" line, which always has every move.
