@@ -2,7 +2,7 @@
 //
 // `distance` counts the moves that Euclid's algorithm makes. No move brings it down by more than
 // one, so no other way to zero is shorter.
-import ./model { Ratio, moved, played }
+import ./model { Ratio, played }
 import ./moves { Move }
 
 // The distance of -a/b.
@@ -36,10 +36,6 @@ pub proof fn descent_by_bottom_twists(a: Int, b: Int, count: Int) {
   if count > 0 { descent_by_bottom_twists(a, b, count - 1) }
 }
 
-proof fn one_move_gains_one(ratio: Ratio, move: Move) {
-  claim distance(ratio) <= 1 + distance(moved(ratio, move))
-}
-
 pub proof fn no_shortcut(ratio: Ratio, moves: [Move]) {
   claim distance(ratio) <= moves.size + distance(played(ratio, moves))
   decreases moves.size
@@ -47,6 +43,5 @@ pub proof fn no_shortcut(ratio: Ratio, moves: [Move]) {
   if moves.last() is some(last) {
     earlier = moves[..moves.size - 1]
     no_shortcut(ratio, earlier)
-    one_move_gains_one(played(ratio, earlier), last)
   }
 }

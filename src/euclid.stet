@@ -85,6 +85,7 @@ fn moves_to_zero(top: Integer, bottom: Integer) -> List<Run> {
   }
 
   while not a.is_zero() {
+    // The runs so far have brought the tangle to -a/b, which isn't infinity.
     invariant b.value() > 0
     invariant alike(played(start, spelled(runs)), Ratio { top: -a.value(), bottom: b.value() })
     invariant spelled(runs).size + descent(a.value(), b.value()) == distance(start)

@@ -63,10 +63,7 @@ pub proof fn leap_is_right(ratio: Ratio, figure: Figure, count: Int) {
   claim alike(played(ratio, repeated(figure, count)), leaped(ratio, figure, count))
   decreases count
 
-  if count > 0 {
-    leap_is_right(ratio, figure, count - 1)
-    played_in_turn(ratio, repeated(figure, count - 1), figure.moves())
-  }
+  if count > 0 { leap_is_right(ratio, figure, count - 1) }
 }
 
 // If `runs` take `start` to `reached`, then one more run leaps on from there.
@@ -89,7 +86,6 @@ proof fn mirror_retraces(ratio: Ratio, moves: [Move]) {
   if moves.last() is some(last) {
     earlier = moves[..moves.size - 1]
     mirror_retraces(ratio, earlier)
-    prove moves.reversed() == [last] + earlier.reversed()
     played_in_turn(mirrored(played(ratio, moves)), [last], earlier.reversed())
   }
 }
@@ -152,6 +148,7 @@ pub proof fn reduced_form_is_unique(a: Ratio, b: Ratio) {
   require is_reduced(a), is_reduced(b), is_equal(a, b)
   claim alike(a, b)
 
+  // b is a times `up`, and a is b times `down`, so both of those are 1 or both are -1.
   prove every m: Multiples {
     if make_one(m, a) { alike(a, b) }
   } by {

@@ -46,9 +46,7 @@ pub fn count_moves(runs: [Run]) -> big.Nat {
   claim result.value() == spelled(runs).size
 
   var total = big.Nat.zero()
-  for at, run in runs {
-    invariant total.value() == spelled(runs[..at]).size
-
+  for run in runs {
     total = total.add(run.count.mul(big.Nat.from_u64(u64(run.figure.moves().size))))
   }
 

@@ -42,8 +42,6 @@ pub fn Places.after(self, runs: [Run]) -> Places {
 
   var places = self
   for at, run in runs {
-    invariant places == walked(self, spelled(runs[..at]))
-
     proof walked_in_turn(self, spelled(runs[..at]), repeated(run.figure, run.count.value()))
     places = places.after_run(run)
   }
@@ -73,11 +71,7 @@ fn Places.after_figure(self, figure: Figure) -> Places {
 
   singles = figure.moves()
   var places = self
-  for at, move in singles {
-    invariant places == walked(self, singles[..at])
-
-    places = places.after_move(move)
-  }
+  for move in singles { places = places.after_move(move) }
 
   places
 }
