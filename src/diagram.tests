@@ -1,7 +1,7 @@
 import ./helpers { SmallCount, runs_of }
 import ./notation
 import ./places
-import ./reader { read_back }
+import ./reader { expect_diagram }
 
 fn picture_of(runs: [Run], limit: Limit) -> List<Text> {
   draw(Fraction.tied_by(runs), places.start.after(runs), Names("a,b,c,d"), limit)
@@ -70,21 +70,42 @@ test "each person is drawn with their own rope" (
   }
 }
 
+fn expect_read_back(runs: [Run], limit: Limit) {
+  holders = Names("a,b,c,d").clockwise(places.start.after(runs))
+  expect_diagram(picture_of(runs, limit), "{Fraction.tied_by(runs)}", holders, limit)
+}
+
+// At 13, none of these is shaded.
 test "the printed diagram has the tangle's fraction" {
+  limit: Limit = each(1, 2, 3, 13)
   for top in -13..=13 {
     for bottom in 0..=13 {
       if top == 0 and bottom == 0 { continue }
-      runs = notation.parse("{top}/{bottom}").tying_moves()
-      expect read_back(picture_of(runs, 13)).is_same(Fraction.tied_by(runs))
+      expect_read_back(notation.parse("{top}/{bottom}").tying_moves(), limit)
     }
   }
 }
 
 test "the printed diagram is right after any ten moves" {
+  limit: Limit = each(1, 10)
   for choices in 0..1024 {
     runs = [0, 1, 2, 3, 4, 5, 6, 7, 8, 9].map(
       bit => Run.once(if ((choices >> bit) & 1) == 0 { :twist } else { :rotate })
     )
-    expect read_back(picture_of(runs, 10)).is_same(Fraction.tied_by(runs))
+    expect_read_back(runs, limit)
   }
+}
+
+test "a shaded diagram is right after any runs" (
+  figures: List<(Figure, SmallCount)>,
+  limit: SmallLimit,
+) {
+  expect_read_back(runs_of(figures), limit)
+}
+
+test "a shaded box can hold a fraction beyond 64 bits" {
+  sign = each("", "-")
+  target =
+    each("18446744073709551617", "1/18446744073709551616", "{"7".repeat(40)}/{"31".repeat(19)}")
+  expect_read_back(notation.parse(sign + target).tying_moves(), 10)
 }

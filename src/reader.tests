@@ -4,17 +4,78 @@
 // An arc is a stretch of rope from one underpass to the next. Number the arcs so that at each
 // crossing the top one is the mean of the two below. The fraction is then
 // (top left - top right) / (top right - bottom right), as Kauffman and Lambropoulou show.
-import ./fraction { Fraction }
-import ./notation
+import big { Integer }
+import ./plain { Value }
+
+// Checks that the picture shows `fraction` within the size, and that `holders` stand around it,
+// clockwise from the top left. The people are a and b, who share a rope, and c and d.
+pub fn expect_diagram(picture: [Text], fraction: Str, holders: [Text], size: Int) {
+  var reading = Reading.of(picture)
+  expect reading.follow('a', "─│╭╮╰╯") == 'b'
+  expect reading.follow('c', "═║╔╗╚╝") == 'd'
+  expect reading.stray_cells() == []
+  expect reading.corners(0).map(cell => "{reading.glyph(cell)}") == holders
+
+  value = reading.value()
+  expect value.in_lowest_terms() == fraction
+
+  // No crossing is needless, whether it's drawn or shaded over.
+  shaded = reading.box?.value.fewest_crossings() else Integer.from_int(0)
+  expect shaded.add_int(reading.underpasses.size) == value.fewest_crossings()
+
+  // All the crossings slope the same way, so those across have one rope on top, and those down the
+  // other. Nothing is shaded over until one kind has used up the size.
+  level = reading.underpasses.count(underpass => reading.glyph(underpass.cell) is '─' | '═')
+  most = max(level, reading.underpasses.size - level)
+  expect if reading.box is none { most <= size } else { most == size and not shaded.is_zero() }
+}
 
 type Cell = (Int, Int)
 data Underpass { cell: Cell, before: Int, after: Int }
 
+// The shaded box, and the fraction that its caption says it holds.
+data ShadedBox { left: Int, right: Int, top: Int, bottom: Int, value: Value }
+
+// A rope that goes in at one corner comes out level with it if the fraction's top is even, above or
+// below it if the bottom is even, and otherwise at the opposite corner.
+fn ShadedBox.way_out(self, x: Int, y: Int) -> Cell {
+  expect (x == @left or x == @right) and (y == @top or y == @bottom)
+  (
+    if @value.bottom.magnitude.is_odd() { @left + @right - x } else { x },
+    if @value.top.magnitude.is_odd() { @top + @bottom - y } else { y },
+  )
+}
+
 type Reading {
   grid: List<List<Char>>,
+  box: ShadedBox? = none,
   arc_count: Int = 0,
   arcs: Map<Cell, Int> = Map(),
   underpasses: List<Underpass> = [],
+}
+
+fn Reading.of(picture: [Text]) -> Reading {
+  grid = picture.map(line => line.char_list())
+  top = grid.find_where(row => row.has('▒')) else return Reading { grid }
+  [.., "", caption] = picture else panic("the shaded box has no caption")
+  (fraction, _) = caption.trim_prefix("The shaded box holds the tangle ").cut('.')
+  box = ShadedBox {
+    left: grid[top].find('▒') else panic("it's in this row"),
+    right: grid[top].find_last_where(glyph => glyph == '▒') else panic("it's in this row"),
+    top,
+    bottom: grid.find_last_where(row => row.has('▒')) else panic("it's in some row"),
+    value: Value.read(fraction),
+  }
+
+  Reading { grid: grid[..grid.size - 2], box }
+}
+
+fn Reading.glyph(self, cell: Cell) -> Char { @grid[cell.1].get(cell.0) else ' ' }
+
+// The diagram's corners, clockwise from the top left, and moved in by `inset` columns.
+fn Reading.corners(self, inset: Int) -> List<Cell> {
+  (right, bottom) = (@grid[0].size - 1 - inset, @grid.size - 1)
+  [(inset, 0), (right, 0), (right, bottom), (inset, bottom)]
 }
 
 // Follows the rope that `name` holds, made of `glyphs`, and returns the name at its other end.
@@ -26,7 +87,7 @@ fn Reading.follow(edit self, name: Char, glyphs: Str) -> Char {
   loop {
     x += dx
     y += dy
-    glyph = @grid[y][x]
+    glyph = @glyph((x, y))
     if glyph == ' ' { break }
     if (dx != 0 and glyph is '│' | '║') or (dy != 0 and glyph is '─' | '═') {
       @underpasses.push(Underpass { cell: (x, y), before: @arc_count, after: @arc_count + 1 })
@@ -34,8 +95,18 @@ fn Reading.follow(edit self, name: Char, glyphs: Str) -> Char {
       continue
     }
 
-    expect glyphs.char_list().has(glyph)
     @arcs[(x, y)] = @arc_count
+    if glyph == '▒' and @box is some(box) {
+      (x, y) = box.way_out(x, y)
+      @arc_count += 1
+      @arcs[(x, y)] = @arc_count
+      outward = if x == box.left { -1 } else { 1 }
+      dx = if @glyph((x + outward, y)) == ' ' { 0 } else { outward }
+      dy = if dx != 0 { 0 } else if y == box.top { -1 } else { 1 }
+      continue
+    }
+
+    expect glyphs.char_list().has(glyph)
     if glyph is '─' | '═' | '│' | '║' { continue }
 
     // A bend has one level arm and one upright arm, and the rope comes in by one of them.
@@ -47,40 +118,68 @@ fn Reading.follow(edit self, name: Char, glyphs: Str) -> Char {
   }
 
   @arc_count += 1
-  @grid[y][x + dx]
+  @glyph((x + dx, y))
 }
 
-// Numbers two arcs 0 and 1, and returns every arc's number if the rest follow from those.
-fn Reading.numbered(self, first: Int, second: Int) -> Map<Int, Int>? {
-  var numbers = Map.of_pairs([(first, 0), (second, 1)])
-  for _ in 0..=@arc_count {
+// Returns the cells that have something in them, and aren't on a rope, in the box or a name.
+fn Reading.stray_cells(self) -> List<Cell> {
+  var strays = List<Cell>()
+  for y, row in @grid {
+    for x, glyph in row {
+      is_in_box = @box is some(box) and box.left <= x <= box.right and box.top <= y <= box.bottom
+      is_right = if is_in_box {
+        glyph == '▒'
+      } else {
+        glyph == ' ' or @arcs.has((x, y)) or @corners(0).has((x, y))
+      }
+
+      if not is_right { strays.push((x, y)) }
+    }
+  }
+
+  strays
+}
+
+fn Reading.value(self) -> Value {
+  numbers = @numbers()
+  ends = @corners(2).map(cell => numbers[@arcs[cell]])
+  Value { top: ends[0].sub(ends[1]), bottom: ends[1].sub(ends[2]) }
+}
+
+// Starts from numbers that give the box its fraction, or else from any two arcs that will do.
+fn Reading.numbers(self) -> Map<Int, Integer> {
+  zero = Integer.from_int(0)
+  if @box is some(box) {
+    return @numbered([
+      (@arcs[(box.left, box.top)], box.value.top.add(box.value.bottom)),
+      (@arcs[(box.right, box.top)], box.value.bottom),
+      (@arcs[(box.right, box.bottom)], zero),
+      (@arcs[(box.left, box.bottom)], box.value.top),
+    ]) else panic("the arcs can't be numbered from the box")
+  }
+
+  for first in 0..@arc_count {
+    for second in 0..first {
+      if @numbered([(first, zero), (second, zero.add_int(1))]) is some(numbers) { return numbers }
+    }
+  }
+
+  panic("the arcs can't be numbered")
+}
+
+// Returns every arc's number, if they all follow from those that are given.
+fn Reading.numbered(self, given: [(Int, Integer)]) -> Map<Int, Integer>? {
+  var numbers = Map.of_pairs(given), known = 0
+  while numbers.size > known {
+    known = numbers.size
     for underpass in @underpasses {
-      over = numbers.get(@arcs[underpass.cell]) else continue
+      twice_over = numbers.get(@arcs[underpass.cell])?.mul_int(2) else continue
       for (from, to) in [(underpass.before, underpass.after), (underpass.after, underpass.before)] {
-        wanted = 2 * over - (numbers.get(from) else continue)
+        wanted = twice_over.sub(numbers.get(from) else continue)
         if numbers.get_or_insert(to, wanted) != wanted { return none }
       }
     }
   }
 
   if numbers.size == @arc_count { numbers } else { none }
-}
-
-pub fn read_back(picture: [Text]) -> Fraction {
-  var reading = Reading { grid: picture.map(line => line.char_list()) }
-  expect reading.follow('a', "─│╭╮╰╯") == 'b'
-  expect reading.follow('c', "═║╔╗╚╝") == 'd'
-
-  (right, bottom) = (reading.grid[0].size - 3, picture.size - 1)
-  for first in 0..reading.arc_count {
-    for second in 0..first {
-      numbers = reading.numbered(first, second) else continue
-      ends = [(2, 0), (right, 0), (right, bottom)].map(cell => numbers[reading.arcs[cell]])
-      return Fraction.tied_by(
-        notation.parse("{ends[0] - ends[1]}/{ends[1] - ends[2]}").tying_moves()
-      )
-    }
-  }
-
-  panic("the arcs can't be numbered")
 }

@@ -1,0 +1,43 @@
+// Plain arithmetic for tests to judge by. It uses none of the program's code.
+import big { Integer }
+
+// The fraction top/bottom, which needn't be reduced.
+pub data Value { top: Integer, bottom: Integer }
+
+pub fn Value.of(top: Int, bottom: Int) -> Value {
+  Value { top: Integer.from_int(top), bottom: Integer.from_int(bottom) }
+}
+
+pub fn Value.read(printed: Str) -> Value {
+  if printed == "infinity" { return Value.of(1, 0) }
+  (top, bottom) = printed.cut('/')
+  Value { top: integer(top), bottom: integer(bottom else "1") }
+}
+
+fn integer(digits: Str) -> Integer {
+  Integer.parse_decimal(digits) else panic("{digits} isn't a number")
+}
+
+// Returns the fraction as it ought to be printed.
+pub fn Value.in_lowest_terms(self) -> Text {
+  factor = @top.magnitude.gcd(@bottom.magnitude)
+  [top, bottom] = [@top, @bottom].map(
+    part => "{part.magnitude.div_rem(factor)?.quotient else panic("0/0 isn't a tangle")}"
+  ) else panic("there are two parts")
+
+  if bottom == "0" { return "infinity" }
+  sign = if @top.sign() * @bottom.sign() < 0 { "-" } else { "" }
+  if bottom == "1" { "{sign}{top}" } else { "{sign}{top}/{bottom}" }
+}
+
+// The fewest crossings that the tangle can be drawn with is the sum of Euclid's quotients.
+pub fn Value.fewest_crossings(self) -> Integer {
+  var larger = @top.abs(), smaller = @bottom.abs(), total = Integer.from_int(0)
+  while larger.div_rem_floor(smaller) is some(division) {
+    total = total.add(division.quotient)
+    larger = smaller
+    smaller = division.remainder
+  }
+
+  total
+}
