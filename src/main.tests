@@ -1,5 +1,7 @@
 // These tests run the real main on a simulated machine.
 import server/scenarios { CommandResult, run_command }
+import ./plain { Game, Value, spelled_out }
+import ./reader { expect_diagram }
 
 fn with_tool(scene: fn()) { scenarios.run(main, autostart: false, scene) }
 
@@ -103,47 +105,131 @@ test "a long list of steps skips to its end" with scenarios {
   )
 }
 
-// A plain model of the game, which makes one move at a time on small numbers.
-type Game { top: Int = 0, bottom: Int = 1, people: List<Text> = ["Ann", "Ben", "Cat", "Dan"] }
-
-fn Game.play(edit self, move: Str) {
-  match move {
-    "twist" => {
-      @top += @bottom
-      @people.swap(1, 2)
-    }
-    "rotate" => {
-      swap(edit @top, edit @bottom)
-      @top = -@top
-      last = @people.remove(3)
-      @people.insert(0, last)
-    }
-    else => panic("{move} isn't a permitted move")
-  }
+// Returns the moves on a line such as "To undo:  R TT  (3 moves)", after checking their count.
+fn moves_on(line: Str, label: Str) -> Text {
+  expect line.starts_with(label)
+  if line == "{label}no moves" { return "" }
+  (printed, count) = line.trim_prefix(label).cut_text("  ")
+  letters = spelled_out(printed)
+  expect count == "({letters.size.with_noun("move", "moves").replace(",", "")})"
+  letters
 }
 
-fn Game.row(self) -> Text {
-  (top, bottom) = if @bottom < 0 { (-@top, -@bottom) } else { (@top, @bottom) }
-  fraction = if bottom == 0 { "infinity" } else if bottom == 1 { "{top}" } else { "{top}/{bottom}" }
-  "{@people.join(" ")} {fraction}"
+fn row_of(label: Str, game: Game) -> Text { "{label} {game.people.join(" ")} {game.fraction()}" }
+
+// The rows that the table should have, with single spaces between their cells.
+fn rows_for(tied: Game, undoing: Str, steps: Int) -> List<Text> {
+  var game = copy tied, rows: List<Text> = [row_of("now", tied)]
+  for at, letter in undoing.char_list() {
+    game.play("{letter}")
+    name = if letter == 'T' { "twist" } else { "rotate" }
+    if at < steps { rows.push(row_of("{at + 1} {name}", game)) }
+  }
+
+  expect game.fraction() == "0"
+  if undoing.size > steps {
+    rows.extend(["(use --steps to see more)", row_of("end", game)])
+  }
+
+  rows
+}
+
+// Runs `show`, and checks every line that it prints against the plain game, which plays the moves
+// on the "To tie" line. Returns those moves.
+fn expect_show(tangle: Str, fraction: Str, steps: Int, size: Int) -> Text {
+  ran = run_command("show '{tangle}' --names a,b,c,d --steps {steps} --size {size}")
+  expect ran.exit_code == 0 and ran.stderr == ""
+  lines = ran.stdout.lines().map(line => "{line}")
+  heading = lines.find_where(line => line.starts_with("Step")) else panic("there's no table")
+
+  tying = moves_on(lines[1], "To tie:   ")
+  var game = Game {}
+  game.play(tying)
+  expect game.fraction() == fraction
+  expect lines[0] == "Fraction: {fraction}"
+
+  expect lines[3] == "" and lines[heading - 1] == ""
+  expect_diagram(lines[4..heading - 1], fraction, game.people, size)
+
+  rows = lines[heading + 1..].map(line => line.words().list().join(" "))
+  expect rows == rows_for(game, moves_on(lines[2], "To undo:  "), steps)
+  tying
+}
+
+fn fraction_after(letters: Str) -> Text {
+  var game = Game {}
+  game.play(letters)
+  game.fraction()
 }
 
 type Calls = List<Bool> where it.size <= 40
 
 test "following the printed steps unties the ropes" (are_twists: Calls) with scenarios {
-  calls: List<Text> = are_twists.map(is_twist => if is_twist { "twist" } else { "rotate" })
+  calls = are_twists.map(is_twist => if is_twist { "twist" } else { "rotate" }).join(" ")
+  letters = are_twists.map(is_twist => if is_twist { "T" } else { "R" }).join("")
   with_tool(() => {
-    var game = Game {}
-    for call in calls { game.play(call) }
+    expect expect_show(calls, fraction_after(letters), steps: 200, size: 10) == letters
+  })
+}
 
-    printed = run_command("show '{calls.join(" ")}' --steps 200").stdout
-    (_, some(steps)) = printed.cut_text("Fraction\n") else panic("there's no table")
-    for at, line in steps.lines() {
-      words = line.words().list()
-      if at > 0 { game.play(words[1]) }
-      expect words.last_items(5).join(" ") == game.row()
-    }
+table Word      | typed: Str {
+  twists        | "T"
+  rotations     | "R"
+  bottom_twists | "(TRT)"
+}
 
-    expect game.top == 0
+type Count = Int where 0 <= it <= 12
+type CountedWords = List<(Word, Count)> where it.size <= 12
+type SmallSize = Int where 1 <= it <= 12
+
+fn typed(words: CountedWords) -> Text {
+  words.map(((word, count)) => "{word.typed}{count}").join(" ")
+}
+
+test "all that show prints is true of any moves" (
+  words: CountedWords,
+  steps: Count,
+  size: SmallSize,
+) with scenarios {
+  letters = spelled_out(typed(words))
+  with_tool(() => {
+    expect expect_show(typed(words), fraction_after(letters), steps, size) == letters
+  })
+}
+
+test "all that show prints is true of any target" (
+  top: i8,
+  bottom: i8,
+  steps: Count,
+  size: SmallSize,
+) with scenarios {
+  if top == 0 and bottom == 0 { return }
+  with_tool(() => {
+    _ = expect_show("{top}/{bottom}", Value.of(top, bottom).in_lowest_terms(), steps, size)
+  })
+}
+
+// 12 and 1/12 have twelve crossings, and -12 is undone in twelve moves.
+test "all that show prints is true at the edge of --size and --steps" with scenarios {
+  fraction = each("12", "-12", "1/12", "-1/12", "0", "infinity")
+  limit = each(1, 11, 12, 13)
+  with_tool(() => {
+    _ = expect_show(fraction, fraction, steps: limit, size: limit)
+  })
+}
+
+test "all that show prints is true beyond 64 bits" with scenarios {
+  words = "T3 R ".repeat(60) + each("", "T", "R")
+  with_tool(() => {
+    _ = expect_show(words, fraction_after(spelled_out(words)), 200, 10)
+  })
+}
+
+test "show lists 40 steps and draws 10 crossings each way, unless it's told otherwise"
+    with scenarios {
+  with_tool(() => {
+    tangle = each("-41", "1/41")
+    expect run_command("show {tangle}")
+      == run_command("show {tangle} --names Ann,Ben,Cat,Dan --steps 40 --size 10")
   })
 }

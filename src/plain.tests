@@ -1,4 +1,4 @@
-// Plain arithmetic for tests to judge by. It uses none of the program's code.
+// A plain version of the game, for tests to judge by. It uses none of the program's code.
 import big { Integer }
 
 // The fraction top/bottom, which needn't be reduced.
@@ -40,4 +40,39 @@ pub fn Value.fewest_crossings(self) -> Integer {
   }
 
   total
+}
+
+// The game, played one move at a time. The people are listed clockwise from the top left.
+pub data Game { value: Value = Value.of(0, 1), people: List<Text> = ["a", "b", "c", "d"] }
+
+pub fn Game.play(edit self, letters: Str) {
+  for letter in letters.chars {
+    match letter {
+      'T' => {
+        @value.top = @value.top.add(@value.bottom)
+        @people.swap(1, 2)
+      }
+      'R' => {
+        @value = Value { top: @value.bottom.neg(), bottom: @value.top }
+        last = @people.remove(3)
+        @people.insert(0, last)
+      }
+      else => panic("{letter} isn't a permitted move")
+    }
+  }
+}
+
+pub fn Game.fraction(self) -> Text { @value.in_lowest_terms() }
+
+// Turns printed moves, such as "T3 R (TRT)2", into a letter for each move.
+pub fn spelled_out(printed: Str) -> Text {
+  var letters = ""
+  for word in printed.words() {
+    at = word.bytes.find_where(byte => byte.is_digit()) else word.size
+    count = if at == word.size { 1 } else { word[at..].to_int() else panic("{word} has no count") }
+    expect count <= 1000  // A test with more is a mistake, and could fill the memory.
+    letters.add(word[..at].trim_prefix("(").trim_suffix(")").repeat(count))
+  }
+
+  letters
 }
