@@ -233,3 +233,74 @@ test "show lists 40 steps and draws 10 crossings each way, unless it's told othe
       == run_command("show {tangle} --names Ann,Ben,Cat,Dan --steps 40 --size 10")
   })
 }
+
+fn expect_verdict(first: Str, first_fraction: Str, second: Str, second_fraction: Str) {
+  expect run_command("same '{first}' '{second}'")
+    == if first_fraction == second_fraction {
+      CommandResult { stdout: "The same tangle: both are {first_fraction}.\n" }
+    } else {
+      CommandResult {
+        exit_code: 1,
+        stdout: "Different tangles: the first is {first_fraction}, and the second is {second_fraction}.\n",
+      }
+    }
+}
+
+// Each sequence is compared with another, and with itself after moves that change nothing.
+test "same agrees with the plain game" (first: CountedWords, second: CountedWords) with scenarios {
+  [fraction, other] = [first, second].map(words => fraction_after(spelled_out(typed(words))))
+    else panic("there are two")
+  with_tool(() => {
+    expect_verdict(typed(first), fraction, typed(second), other)
+    expect_verdict(typed(first), fraction, "{typed(first)} TRTRTR", fraction)
+    expect_verdict(fraction, fraction, typed(second), other)
+    expect_verdict(typed(first), fraction, fraction, fraction)
+  })
+}
+
+test "same tells apart fractions that 64 bits would confuse" with scenarios {
+  (first, second) = each(
+    ("18446744073709551617", "1"),
+    ("1/18446744073709551616", "infinity"),
+    ("1/18446744073709551616", "0"),
+    ("-1/18446744073709551617", "-1"),
+    ("18446744073709551617/18446744073709551616", "1"),
+  )
+  with_tool(() => expect_verdict(first, first, second, second))
+}
+
+test "counts beyond 64 bits are printed whole" with scenarios {
+  with_tool(
+    () => expect_start(
+      "show T18446744073709551617 R18446744073709551616",
+      """
+        Fraction: 18446744073709551617
+        To tie:   T18446744073709551617 R18446744073709551616  (36893488147419103233 moves)
+        To undo:  R (TRT)18446744073709551616 T  (55340232221128654850 moves)
+        """,
+    )
+  )
+}
+
+test "infinity is shown in the same way, however it's spelled" with scenarios {
+  with_tool(() => {
+    _ = expect_show(each("inf", "∞", "-3/0", "R T5", "R3", "T R (TRT)"), "infinity", 1, 1)
+  })
+}
+
+test "names of any width stand beside their own ends" with scenarios {
+  with_tool(
+    () => expect_start(
+      "show TRR --names Alexandria,Bo,美咲,Di",
+      """
+        Fraction: 1
+        To tie:   T R R  (3 moves)
+        To undo:  R T  (2 moves)
+
+                Bo ──────╮ ╔══ Di
+                       ╔═══╝
+              美咲 ════╝ ╰──── Alexandria
+        """,
+    )
+  )
+}
