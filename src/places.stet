@@ -2,6 +2,7 @@
 must only panic explicitly
 
 import big { Nat }
+import ./model { Ratio, played }
 import ./moves { Figure, Move, Run, repeated, spelled }
 
 // The four people, numbered clockwise by where they start. 0 and 1 hold one rope, and 2 and 3 the
@@ -20,6 +21,12 @@ pub fn Places.clockwise(self) -> [Person; 4] {
 pub fn Places.after_move(self, move: Move) -> Places {
   // Nobody drops out.
   claim every person in @clockwise() { result.clockwise().has(person) }
+
+  // The other claims describe longer sequences by this function, so here is what it has to do.
+  claim every corner in 0..4 {
+    reached = if move == :rotate { (corner + 1) % 4 } else { [0, 2, 1, 3][corner] }
+    result.clockwise()[reached] == @clockwise()[corner]
+  }
 
   match move {
     :twist => Places { ..self, top_right: @bottom_right, bottom_right: @top_right }
@@ -74,6 +81,35 @@ fn Places.after_figure(self, figure: Figure) -> Places {
   for move in singles { places = places.after_move(move) }
 
   places
+}
+
+pub spec fn share_a_rope(first: Person, second: Person) -> Bool { (first < 2) == (second < 2) }
+
+// True if these are the people who can be holding that tangle. By Conway's rule, the rope at the
+// top left ends at the top right if the fraction's top is even, at the bottom left if its bottom is
+// even, and otherwise at the opposite corner.
+pub spec fn Places.can_hold(self, tangle: Ratio) -> Bool {
+  (top_is_even, bottom_is_even) = (tangle.top % 2 == 0, tangle.bottom % 2 == 0)
+  not (top_is_even and bottom_is_even)
+    and share_a_rope(@top_left, @top_right) == top_is_even
+    and share_a_rope(@top_left, @bottom_left) == bottom_is_even
+    and share_a_rope(@top_left, @bottom_right) == (not top_is_even and not bottom_is_even)
+}
+
+// The places and the fraction are worked out apart, and this says that they never disagree.
+pub proof fn nobody_changes_ropes(singles: [Move]) {
+  claim walked(start, singles).can_hold(played(model.untangled(), singles))
+  decreases singles.size
+
+  if singles.size > 0 { nobody_changes_ropes(singles[..singles.size - 1]) }
+}
+
+// Nobody is lost, so with four corners nobody is in two of them either.
+pub proof fn everyone_has_a_corner(singles: [Move], person: Person) {
+  claim walked(start, singles).clockwise().has(person)
+  decreases singles.size
+
+  if singles.size > 0 { everyone_has_a_corner(singles[..singles.size - 1], person) }
 }
 
 proof fn walked_in_turn(places: Places, first: [Move], second: [Move]) {
