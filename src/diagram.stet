@@ -5,6 +5,7 @@
 import unicode
 import ./canvas { Axis, Canvas, Point, Rope }
 import ./fraction { Fraction }
+import ./model { Ratio, alike }
 import ./moves { Figure, Run }
 import ./names { Names }
 import ./places { Person, Places }
@@ -21,11 +22,47 @@ table Side | figure: Figure {
 // Crossings, outermost first, around a core. That's zero or infinity if they all fit.
 type Shape { crossings: List<Side>, core: Fraction, is_positive: Bool }
 
+// A crossing on the right adds one to the fraction, and one at the bottom adds one to its
+// reciprocal. A negative crossing takes one away.
+spec fn crossed(inside: Ratio, side: Side, is_positive: Bool) -> Ratio {
+  match (side, is_positive) {
+    (:right, true) => Ratio { ..inside, top: inside.top + inside.bottom }
+    (:right, false) => Ratio { ..inside, top: inside.top - inside.bottom }
+    (:bottom, true) => Ratio { ..inside, bottom: inside.bottom + inside.top }
+    (:bottom, false) => Ratio { ..inside, bottom: inside.bottom - inside.top }
+  }
+}
+
+// The tangle that the crossings, outermost first, make around the core.
+spec fn wrapped(core: Ratio, crossings: [Side], is_positive: Bool) -> Ratio {
+  innermost = crossings.last() else return core
+  wrapped(crossed(core, innermost, is_positive), crossings[..crossings.size - 1], is_positive)
+}
+
 // Takes off crossings as Euclid's algorithm does, up to `limit` from each side.
 fn shape_of(fraction: Fraction, limit: Limit) -> Shape {
+  claim alike(wrapped(result.core.ratio(), result.crossings, result.is_positive), fraction.ratio())
+  claim every side: Side { result.crossings.count(each => each == side) <= limit }
+
+  // Nothing is shaded over until one side is full.
+  claim if result.core.ratio().top != 0 and result.core.ratio().bottom != 0 {
+    result.crossings.count(each => each == :right) == limit
+      or result.crossings.count(each => each == :bottom) == limit
+  }
+
+  claim terminates
+
   is_positive = not fraction.top.negative
   var core = if is_positive { fraction.mirrored() } else { fraction }, crossings = List<Side>()
+  spec negative = core.ratio()
   while has_crossings(core) {
+    invariant alike(wrapped(core.ratio(), crossings, false), negative)
+    invariant crossings.count(each => each == :right) <= limit
+    invariant crossings.count(each => each == :bottom) <= limit
+    decreases 2 * limit
+      - crossings.count(each => each == :right)
+      - crossings.count(each => each == :bottom)
+
     side: Side = match core.top.magnitude.compare(core.bottom.magnitude) {
       1 => :right
       -1 => :bottom
@@ -33,11 +70,36 @@ fn shape_of(fraction: Fraction, limit: Limit) -> Shape {
     }
 
     if crossings.count(each => each == side) == limit { break }
+    proof model.leap_is_right(core.ratio(), side.figure, 1)
+    proof signs_pass_through(core.ratio(), crossings, false)
     crossings.push(side)
     core = core.after(Run.once(side.figure))
   }
 
+  proof mirror_flips_crossings(core.ratio(), crossings)
+  proof signs_pass_through(model.mirrored(core.ratio()), crossings, true)
   Shape { crossings, core: if is_positive { core.mirrored() } else { core }, is_positive }
+}
+
+proof fn signs_pass_through(core: Ratio, crossings: [Side], is_positive: Bool) {
+  claim wrapped(model.scaled(core, -1), crossings, is_positive)
+    == model.scaled(wrapped(core, crossings, is_positive), -1)
+  decreases crossings.size
+
+  if crossings.last() is some(innermost) {
+    outer = crossings[..crossings.size - 1]
+    signs_pass_through(crossed(core, innermost, is_positive), outer, is_positive)
+  }
+}
+
+proof fn mirror_flips_crossings(core: Ratio, crossings: [Side]) {
+  claim wrapped(model.mirrored(core), crossings, true)
+    == model.mirrored(wrapped(core, crossings, false))
+  decreases crossings.size
+
+  if crossings.last() is some(innermost) {
+    mirror_flips_crossings(crossed(core, innermost, false), crossings[..crossings.size - 1])
+  }
 }
 
 fn has_crossings(fraction: Fraction) -> Bool {
