@@ -39,9 +39,11 @@ spec fn wrapped(core: Ratio, crossings: [Side], is_positive: Bool) -> Ratio {
   wrapped(crossed(core, innermost, is_positive), crossings[..crossings.size - 1], is_positive)
 }
 
+spec fn Shape.tangle(self) -> Ratio { wrapped(@core.ratio(), @crossings, @is_positive) }
+
 // Takes off crossings as Euclid's algorithm does, up to `limit` from each side.
 fn shape_of(fraction: Fraction, limit: Limit) -> Shape {
-  claim alike(wrapped(result.core.ratio(), result.crossings, result.is_positive), fraction.ratio())
+  claim alike(result.tangle(), fraction.ratio())
   claim every side: Side { result.crossings.count(each => each == side) <= limit }
 
   // Nothing is shaded over until one side is full.
@@ -107,19 +109,30 @@ fn has_crossings(fraction: Fraction) -> Bool {
 }
 
 // A tangle whose four ends are at the corners of a rectangle, with the top left at the origin. It
-// keeps the rope at each of the three ends that move as crossings are added.
+// keeps the rope at each end, and for proofs, the fraction of what has been drawn so far.
 type Drawing {
   canvas: Canvas,
   width: Int,
   height: Int,
+  top_left: Rope,
   top_right: Rope,
   bottom_right: Rope,
   bottom_left: Rope,
+  tangle: ProofOnly<Ratio>,
 }
+  claim model.has_ends(
+    @tangle,
+    @top_left == @top_right,
+    @top_left == @bottom_right,
+    @top_left == @bottom_left,
+  )
 
 // `rope` is the one at the top left. Where its other end is depends on which parts are odd.
 fn draw_core(shape: Shape, rope: Rope) -> Drawing {
+  claim result.tangle == shape.core.ratio() and result.top_left == rope
+
   core = shape.core
+  proof model.some_part_is_odd(core.ratio())
   (top_is_odd, bottom_is_odd) = (core.top.magnitude.is_odd(), core.bottom.magnitude.is_odd())
   (width, height) = if shape.crossings.is_empty() {
     (4, 2)
@@ -147,9 +160,11 @@ fn draw_core(shape: Shape, rope: Rope) -> Drawing {
     canvas,
     width,
     height,
+    top_left: rope,
     top_right: if top_is_odd { rope.other() } else { rope },
     bottom_right: if top_is_odd and bottom_is_odd { rope } else { rope.other() },
     bottom_left: if bottom_is_odd { rope.other() } else { rope },
+    tangle: proof_only(core.ratio()),
   }
 }
 
@@ -173,6 +188,8 @@ fn Side.path(self, points: [(Int, Int)]) -> List<Point> {
 //      ╭───╯
 //     ─╯ ╰───
 fn Drawing.add_crossing(edit self, side: Side, is_positive: Bool) {
+  claim @tangle == crossed(old @tangle, side, is_positive) and @top_left == old @top_left
+
   (at, span) = side.oriented(@width, @height)
   middle = span / 2
   other_end = if side == :right { @top_right } else { @bottom_left }
@@ -187,6 +204,7 @@ fn Drawing.add_crossing(edit self, side: Side, is_positive: Bool) {
 
   over: Axis = if (side == :right) == is_positive { :level } else { :upright }
   @canvas.mark(side.point(at + 2, middle), :crossing(over))
+  @tangle = proof_only(crossed(@tangle, side, is_positive))
   match side {
     :right => {
       @width += 3
@@ -200,20 +218,47 @@ fn Drawing.add_crossing(edit self, side: Side, is_positive: Bool) {
 }
 
 fn rope_of(person: Person) -> Rope {
+  claim (result == :single) == places.share_a_rope(person, places.start.top_left)
+
   if person < 2 { :single } else { :double }
+}
+
+fn draw_shape(shape: Shape, standing: Places) -> Drawing {
+  proved require standing.can_hold(shape.tangle())
+  claim result.tangle == shape.tangle()
+
+  // Each end is the rope of the person who stands there.
+  claim result.top_left == rope_of(standing.top_left)
+  claim result.top_right == rope_of(standing.top_right)
+  claim result.bottom_right == rope_of(standing.bottom_right)
+  claim result.bottom_left == rope_of(standing.bottom_left)
+
+  var drawing = draw_core(shape, rope_of(standing.top_left))
+  for at, side in reverse shape.crossings {
+    invariant wrapped(drawing.tangle, shape.crossings[..at], shape.is_positive) == shape.tangle()
+    invariant drawing.top_left == rope_of(standing.top_left)
+
+    drawing.add_crossing(side, shape.is_positive)
+  }
+
+  drawing
 }
 
 // Returns the diagram's lines, with each person's name beside the end that they hold. It has up to
 // `limit` crossings across and as many down, and shades over any others.
 pub fn draw(fraction: Fraction, standing: Places, names: Names, limit: Limit) -> List<Text> {
-  shape = shape_of(fraction, limit)
-  top_left = rope_of(standing.top_left)
-  var drawing = draw_core(shape, top_left)
-  for side in reverse shape.crossings { drawing.add_crossing(side, shape.is_positive) }
+  proved require standing.can_hold(fraction.ratio())
+  claim every draw_shape(_, holders) returned drawn {
+    alike(drawn.tangle, fraction.ratio()) and holders == standing
+  }
 
+  claim before shape_of(_, size) { size == limit }
+
+  shape = shape_of(fraction, limit)
+  var drawing = draw_shape(shape, standing)
   (width, height) = (drawing.width, drawing.height)
   ends = [
-    (top_left, -1, 0),
+    (drawing.top_left, -1, 0),
     (drawing.top_right, width, 0),
     (drawing.bottom_right, width, height),
     (drawing.bottom_left, -1, height),

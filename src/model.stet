@@ -41,6 +41,21 @@ pub spec fn scaled(ratio: Ratio, factor: Int) -> Ratio {
 // True if the two differ at most by changing both signs, as -1/2 and 1/-2 do.
 pub spec fn alike(a: Ratio, b: Ratio) -> Bool { a == b or a == scaled(b, -1) }
 
+// Conway's rule for where the rope that starts at the top left ends. That's at the top right if the
+// fraction's top is even, at the bottom left if its bottom is even, and otherwise at the far
+// corner.
+pub spec fn has_ends(
+  tangle: Ratio,
+  top_right: Bool,
+  bottom_right: Bool,
+  bottom_left: Bool,
+) -> Bool {
+  top_right == (tangle.top % 2 == 0)
+    and bottom_left == (tangle.bottom % 2 == 0)
+    and bottom_right == (not top_right and not bottom_left)
+    and not (top_right and bottom_left)
+}
+
 // What a figure does when it's made `count` times, without going through the moves.
 pub spec fn leaped(ratio: Ratio, figure: Figure, count: Int) -> Ratio {
   match figure {
@@ -139,6 +154,19 @@ pub proof fn mirror_stays_reduced(ratio: Ratio) {
     if make_one(m, ratio) { is_reduced(mirrored(ratio)) }
   } by {
     prove make_one(Multiples { ..m, of_top: -m.of_top }, mirrored(ratio))
+  }
+}
+
+pub proof fn some_part_is_odd(ratio: Ratio) {
+  require is_reduced(ratio)
+  claim ratio.top % 2 != 0 or ratio.bottom % 2 != 0
+
+  prove every m: Multiples {
+    if ratio.top % 2 == 0 and ratio.bottom % 2 == 0 { not make_one(m, ratio) }
+  } by {
+    half = Ratio { top: ratio.top / 2, bottom: ratio.bottom / 2 }
+    prove m.of_top * ratio.top + m.of_bottom * ratio.bottom
+      == 2 * (m.of_top * half.top + m.of_bottom * half.bottom)
   }
 }
 

@@ -85,15 +85,14 @@ fn Places.after_figure(self, figure: Figure) -> Places {
 
 pub spec fn share_a_rope(first: Person, second: Person) -> Bool { (first < 2) == (second < 2) }
 
-// True if these are the people who can be holding that tangle. By Conway's rule, the rope at the
-// top left ends at the top right if the fraction's top is even, at the bottom left if its bottom is
-// even, and otherwise at the opposite corner.
+// True if the people who share a rope stand where that tangle's ropes end.
 pub spec fn Places.can_hold(self, tangle: Ratio) -> Bool {
-  (top_is_even, bottom_is_even) = (tangle.top % 2 == 0, tangle.bottom % 2 == 0)
-  not (top_is_even and bottom_is_even)
-    and share_a_rope(@top_left, @top_right) == top_is_even
-    and share_a_rope(@top_left, @bottom_left) == bottom_is_even
-    and share_a_rope(@top_left, @bottom_right) == (not top_is_even and not bottom_is_even)
+  model.has_ends(
+    tangle,
+    share_a_rope(@top_left, @top_right),
+    share_a_rope(@top_left, @bottom_right),
+    share_a_rope(@top_left, @bottom_left),
+  )
 }
 
 // The places and the fraction are worked out apart, and this says that they never disagree.

@@ -22,6 +22,7 @@ pub fn show(tying: [Run], layout: Layout) {
   Console.print("")
 
   standing = places.start.after(tying)
+  proof places.nobody_changes_ropes(moves.spelled(tying))
   for line in diagram.draw(fraction, standing, layout.names, layout.max_crossings) {
     Console.print(line)
   }
