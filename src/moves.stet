@@ -55,17 +55,40 @@ pub fn count_moves(runs: [Run]) -> big.Nat {
 
 // Returns the single moves that the runs begin with, up to `limit` of them.
 pub fn first_moves(runs: [Run], limit: Size) -> List<Move> {
+  claim result == spelled(runs)[..min(limit, spelled(runs).size)]
+  claim terminates
+
   var singles = List<Move>()
-  for run in runs {
+  for at, run in runs {
+    invariant singles.is_prefix_of(spelled(runs[..at]))
+    invariant singles.size >= limit or singles == spelled(runs[..at])
+
     var done: u64 = 0
-    while singles.size < limit and big.Nat.from_u64(done) != run.count {
+    spec was_full = singles.size >= limit
+    spec earlier = singles
+    while singles.size < limit and big.Nat.from_u64(done).compare(run.count) < 0 {
+      invariant done <= run.count.value()
+      invariant singles == earlier + repeated(run.figure, done)
+      invariant if was_full { done == 0 }
+      decreases run.count.value() - done
+
       singles.extend(run.figure.moves())
       done += 1
     }
+
+    proof shorter_run_is_prefix(run.figure, done, run.count.value())
   }
 
   singles.truncate(limit)
   singles
+}
+
+proof fn shorter_run_is_prefix(figure: Figure, fewer: Int, count: Int) {
+  require 0 <= fewer <= count
+  claim repeated(figure, fewer).is_prefix_of(repeated(figure, count))
+  decreases count
+
+  if fewer < count { shorter_run_is_prefix(figure, fewer, count - 1) }
 }
 
 // Every figure reads the same in both directions, so to reverse the moves is to reverse the runs.

@@ -4,16 +4,36 @@ import unicode
 import ./diagram
 import ./euclid
 import ./fraction { Fraction }
-import ./model
-import ./moves { Move, Run }
+import ./model { alike, played }
+import ./moves { Move, Run, spelled }
 import ./names { Names }
 import ./notation
-import ./places { Places }
+import ./places { Places, walked }
 
 pub data Layout { names: Names, max_steps: Size, max_crossings: diagram.Limit }
 
+// True if that's the tangle that the moves make from untangled ropes, and where they leave
+// everyone.
+spec fn is_reached_by(singles: [Move], fraction: Fraction, standing: Places) -> Bool {
+  alike(fraction.ratio(), played(model.untangled(), singles))
+    and standing == walked(places.start, singles)
+}
+
 // Describes the tangle that `tying` makes from untangled ropes, and how to undo it.
 pub fn show(tying: [Run], layout: Layout) {
+  claim diagram.draw.calls.size == 1 and print_steps.calls.size == 1
+  claim before diagram.draw(drawn, holders, names, size) {
+    is_reached_by(spelled(tying), drawn, holders)
+      and names == layout.names
+      and size == layout.max_crossings
+  }
+
+  claim before print_steps(from, holders, listed, given) {
+    is_reached_by(spelled(tying), from, holders)
+      and model.is_zero(played(from.ratio(), spelled(listed)))
+      and given == layout
+  }
+
   fraction = Fraction.tied_by(tying)
   undoing = euclid.undoing_moves(fraction)
   Console.print("Fraction: {fraction}")
@@ -22,7 +42,7 @@ pub fn show(tying: [Run], layout: Layout) {
   Console.print("")
 
   standing = places.start.after(tying)
-  proof places.nobody_changes_ropes(moves.spelled(tying))
+  proof places.nobody_changes_ropes(spelled(tying))
   for line in diagram.draw(fraction, standing, layout.names, layout.max_crossings) {
     Console.print(line)
   }
@@ -45,6 +65,19 @@ const corners: List<Text> = ["Top left", "Top right", "Bottom right", "Bottom le
 // Prints where everyone stands now, and after each undoing move. If there are too many moves, it
 // skips from the first few to the last.
 fn print_steps(fraction: Fraction, standing: Places, undoing: [Run], layout: Layout) {
+  spec singles = spelled(undoing)
+  spec listed = min(layout.max_steps, singles.size)
+  claim Steps.print_row.calls.size == 1 + listed + if listed < singles.size { 1 } else { 0 }
+
+  // Row n shows the nth move and where the first n leave us. A row after those shows the end.
+  claim before Steps.print_row(_, _, move, row_standing, row_fraction) {
+    row = Steps.print_row.calls.size
+    made = if row <= listed { singles[..row] } else { singles }
+    row_standing == walked(standing, made)
+      and alike(row_fraction.ratio(), played(fraction.ratio(), made))
+      and move == if row <= listed { made.last() } else { none }
+  }
+
   total = moves.count_moves(undoing)
   shown = moves.first_moves(undoing, layout.max_steps)
   steps = Steps { names: layout.names, number_width: "{shown.size}".size }
@@ -53,12 +86,16 @@ fn print_steps(fraction: Fraction, standing: Places, undoing: [Run], layout: Lay
 
   var fraction_now = fraction, standing_now = standing
   for at, move in shown {
+    invariant Steps.print_row.calls.size == at + 1
+    invariant standing_now == walked(standing, singles[..at])
+    invariant alike(fraction_now.ratio(), played(fraction.ratio(), singles[..at]))
+
     fraction_now = fraction_now.after(Run.single(move))
     standing_now = standing_now.after_move(move)
     steps.print_row("{at + 1}", move, standing_now, fraction_now)
   }
 
-  if total != Nat.from_u64(u64(shown.size)) {
+  if total.compare(Nat.from_u64(u64(shown.size))) > 0 {
     Console.print("(use --steps to see more)")
     steps.print_row("end", none, standing.after(undoing), fraction.after_all(undoing))
   }
@@ -83,8 +120,8 @@ fn Steps.print_cells(self, step: Str, move: Str, people: [Text], fraction: Str) 
 // Says whether two sequences make the same tangle, and returns true if they do.
 pub fn compare(first_tying: [Run], second_tying: [Run]) -> Bool {
   claim result == model.is_equal(
-    model.played(model.untangled(), moves.spelled(first_tying)),
-    model.played(model.untangled(), moves.spelled(second_tying)),
+    played(model.untangled(), spelled(first_tying)),
+    played(model.untangled(), spelled(second_tying)),
   )
 
   first = Fraction.tied_by(first_tying)
