@@ -12,8 +12,17 @@ pub type Fraction { pub readonly top: Integer, pub readonly bottom: Integer }
 
 pub spec fn Fraction.ratio(self) -> Ratio { Ratio { top: @top.value(), bottom: @bottom.value() } }
 
+// How a reduced fraction is printed.
+pub spec fn written(ratio: Ratio) -> [u8] {
+  if ratio.bottom == 0 { return "infinity".bytes }
+  if ratio.bottom == 1 { return signed_decimal(ratio.top) }
+  signed_decimal(ratio.top) + ['/'] + signed_decimal(ratio.bottom)
+}
+
 Fraction is Shown {
   fn text(self) -> Text {
+    claim result == written(@ratio())
+
     match @bottom.to_int() {
       some(0) => "infinity"
       some(1) => "{@top}"

@@ -36,6 +36,31 @@ Show is cli.Cli {
 }
 
 fn run(command: Command) -> u8 {
+  // The options reach the report as they were given.
+  claim before report.show(_, layout) {
+    command is :show(_, show)
+      and layout.max_crossings == show.size
+      and layout.max_steps == show.steps
+      and layout.names == Names(show.names)
+  }
+
+  // Each tangle that was typed reaches it too.
+  claim before report.show(tying, _) {
+    command is :show(words, _) and tying == notation.parse(words.join(" ")).tying_moves()
+  }
+
+  claim before report.compare(first_tying, second_tying) {
+    command is :same(first, second)
+      and first_tying == notation.parse(first).tying_moves()
+      and second_tying == notation.parse(second).tying_moves()
+  }
+
+  // `same` exits with 0 if the tangles are the same, and with 1 if they aren't.
+  claim if succeeds and command is :same(_, _) {
+    (result == 0 and report.compare returned true)
+      or (result == 1 and report.compare returned false)
+  }
+
   match command {
     :show(words, show) => {
       layout = report.Layout {

@@ -1,5 +1,6 @@
 // What the commands print.
 import big { Nat }
+import io
 import unicode
 import ./diagram
 import ./euclid
@@ -123,6 +124,10 @@ pub fn compare(first_tying: [Run], second_tying: [Run]) -> Bool {
     played(model.untangled(), spelled(first_tying)),
     played(model.untangled(), spelled(second_tying)),
   )
+
+  // What's printed agrees with what's returned.
+  claim io.printed() is some(verdict)
+    and verdict.starts_with(if result { "The same tangle" } else { "Different tangles" })
 
   first = Fraction.tied_by(first_tying)
   second = Fraction.tied_by(second_tying)
