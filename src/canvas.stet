@@ -42,6 +42,8 @@ pub fn Canvas.lay(edit self, rope: Rope, path: [Point]) {
 // Returns row y, from `first_x` to `last_x`. Points are two columns apart, since a character is
 // about twice as tall as it's wide.
 pub fn Canvas.row(self, y: Int, first_x: Int, last_x: Int) -> Text {
+  require first_x > Int.min_value() and y > Int.min_value()
+
   var row = ""
   for x in first_x..=last_x {
     row.add(@glyph_at(Point { x, y }))
@@ -54,6 +56,8 @@ pub fn Canvas.row(self, y: Int, first_x: Int, last_x: Int) -> Text {
 fn Canvas.link(self, x: Int, y: Int, axis: Axis) -> Rope? { @links.get((Point { x, y }, axis)) }
 
 fn Canvas.glyph_at(self, point: Point) -> Text {
+  require point.x > Int.min_value() and point.y > Int.min_value()
+
   Point { x, y } = point
   level = @link(x, y, :level) else @link(x - 1, y, :level)
   upright = @link(x, y, :upright) else @link(x, y - 1, :upright)
@@ -71,6 +75,8 @@ fn Canvas.glyph_at(self, point: Point) -> Text {
 }
 
 fn Canvas.glyph_after(self, point: Point) -> Text {
+  require point.x < Int.max_value()
+
   if @link(point.x, point.y, :level) is some(rope) { return rope.level }
   next = Point { ..point, x: point.x + 1 }
   if @marks.get(point) is some(:shade) and @marks.get(next) is some(:shade) { "▒" } else { " " }

@@ -112,8 +112,8 @@ fn has_crossings(fraction: Fraction) -> Bool {
 // keeps the rope at each end, and for proofs, the fraction of what has been drawn so far.
 type Drawing {
   canvas: Canvas,
-  width: Int,
-  height: Int,
+  width: Size,
+  height: Size,
   top_left: Rope,
   top_right: Rope,
   bottom_right: Rope,
@@ -188,6 +188,7 @@ fn Side.path(self, points: [(Int, Int)]) -> List<Point> {
 //      ╭───╯
 //     ─╯ ╰───
 fn Drawing.add_crossing(edit self, side: Side, is_positive: Bool) {
+  require @width < 1 << 55 and @height < 1 << 55  // There's room for one more.
   claim @tangle == crossed(old @tangle, side, is_positive) and @top_left == old @top_left
 
   (at, span) = side.oriented(@width, @height)
@@ -236,6 +237,7 @@ fn draw_shape(shape: Shape, standing: Places) -> Drawing {
   var drawing = draw_core(shape, rope_of(standing.top_left))
   for at, side in reverse shape.crossings {
     invariant wrapped(drawing.tangle, shape.crossings[..at], shape.is_positive) == shape.tangle()
+    invariant drawing.width + drawing.height <= 6 + 3 * (shape.crossings.size - at)
     invariant drawing.top_left == rope_of(standing.top_left)
 
     drawing.add_crossing(side, shape.is_positive)

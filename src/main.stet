@@ -1,4 +1,6 @@
 // The command line. README.md says how to use it.
+must only panic explicitly
+
 import cli
 import io
 import system
@@ -36,6 +38,8 @@ Show is cli.Cli {
 }
 
 fn run(command: Command) -> u8 {
+  claim never panics except ["deep recursion"]
+
   // The options reach the report as they were given.
   claim before report.show(_, layout) {
     command is :show(_, show)

@@ -110,6 +110,8 @@ fn Steps.print_row(self, step: Str, move: Move?, standing: Places, fraction: Fra
 }
 
 fn Steps.print_cells(self, step: Str, move: Str, people: [Text], fraction: Str) {
+  require people.size == corners.size
+
   var line = "{step.pad_start(max(@number_width, 4))}  {move.pad_end(6)}  "
   for at, person in people {
     line.add(unicode.pad_end(person, max(corners[at].size, @names.width()) + 2))
