@@ -35,6 +35,7 @@ pub proof fn undoing_is_shortest(fraction: Fraction, other: [Move]) {
 // image, made in the opposite order.
 pub fn tying_moves(target: Target) -> List<Run> {
   claim model.is_equal(played(model.untangled(), spelled(result)), target.ratio())
+  claim spelled(result).size == distance(model.mirrored(target.ratio()))
   claim terminates
   claim never panics except ["deep recursion"]
 
@@ -42,6 +43,14 @@ pub fn tying_moves(target: Target) -> List<Run> {
   proof moves.runs_reverse(undoing)
   proof model.reversal_ties(target.ratio(), spelled(undoing))
   undoing.reversed()
+}
+
+pub proof fn tying_is_shortest(target: Target, other: [Move]) {
+  require model.is_equal(played(model.untangled(), other), target.ratio())
+  claim spelled(tying_moves(target)).size <= other.size
+
+  model.reversal_undoes(target.ratio(), other)
+  no_shortcut(model.mirrored(target.ratio()), other.reversed())
 }
 
 // The fraction that's reported for a target has the target's value.

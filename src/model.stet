@@ -113,6 +113,22 @@ pub proof fn reversal_ties(target: Ratio, undoing: [Move]) {
   scale_is_kept(untangled(), played(mirrored(target), undoing).bottom, undoing.reversed())
 }
 
+pub proof fn reversal_undoes(target: Ratio, tying: [Move]) {
+  require is_equal(played(untangled(), tying), target)
+  claim played(mirrored(target), tying.reversed()).top == 0
+
+  mirror_retraces(untangled(), tying)
+  equals_stay_equal(mirrored(played(untangled(), tying)), mirrored(target), tying.reversed())
+}
+
+proof fn equals_stay_equal(a: Ratio, b: Ratio, moves: [Move]) {
+  require is_equal(a, b)
+  claim is_equal(played(a, moves), played(b, moves))
+  decreases moves.size
+
+  if moves.size > 0 { equals_stay_equal(a, b, moves[..moves.size - 1]) }
+}
+
 // No move brings in a common factor, so a tangle's fraction never needs reducing.
 pub proof fn leap_stays_reduced(ratio: Ratio, figure: Figure, count: Int) {
   require is_reduced(ratio)
