@@ -62,6 +62,11 @@ test "a mistake exits with 2, and prints no answer" with scenarios {
         "knot T",
         "show T --names a,b,c",
         "show T --steps -1",
+        "show T --steps 1000001",
+        "show T --size 0",
+        "show T --size 501",
+        "show T1 2",
+        "show 1 2",
       )
     )
     expect misused.exit_code == 2 and misused.stdout == ""
@@ -84,6 +89,18 @@ test "show lists where everyone stands after each undoing move" with scenarios {
            1  rotate  美咲        Di          Bo            Alexandria   -2
            2  twist   美咲        Bo          Di            Alexandria   -1
            3  twist   美咲        Di          Bo            Alexandria   0
+        """,
+    )
+  )
+}
+
+test "the table's columns make room for its longest step number" with scenarios {
+  with_tool(
+    () => expect_end(
+      "show -10000 --steps 10000",
+      """
+         9999  twist   Ann       Dan        Ben           Cat          -1
+        10000  twist   Ann       Ben        Dan           Cat          0
         """,
     )
   )
@@ -215,6 +232,19 @@ test "all that show prints is true at the edge of --size and --steps" with scena
   limit = each(1, 11, 12, 13)
   with_tool(() => {
     _ = expect_show(fraction, fraction, steps: limit, size: limit)
+  })
+}
+
+test "the largest size is drawn in full, across and down" with scenarios {
+  fraction = each("501", "-501", "1/501", "-1/501")
+  with_tool(() => { _ = expect_show(fraction, fraction, steps: 0, size: 500) })
+}
+
+test "a large diagram is right where its crossings take turns across and down" with scenarios {
+  words = "T (TRT) ".repeat(30) + each("", "R")
+  size = each(29, 31)
+  with_tool(() => {
+    _ = expect_show(words, fraction_after(spelled_out(words)), 0, size)
   })
 }
 

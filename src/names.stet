@@ -35,3 +35,7 @@ test "a roll has four different names" {
   expect Names("Jo Ann,Bo,美咲子さん,Al").width() == 10
   expect not is_roll(each("", "a,b,c", "a,b,c,d,e", "a,b,c, a", "a,b, ,d"))
 }
+
+test "a name can't break a line or move the cursor" {
+  expect Names("a\nb,c\td,e\u{1b}f,g").by_person == ["a�b", "c�d", "e�f", "g"]
+}

@@ -11,6 +11,15 @@ test "moves can be letters, words or counted runs" {
 expect value_of("") == "0"
 expect value_of("T (TRT)99999999999999999999") == "1/100000000000000000000"
 
+expect value_of("T\tT\r\nR,,T") == "1/2"
+
+// big reads 5,000 digits unless it's told otherwise, and a count that isn't read is taken as 1.
+test "counts and targets have no limit on their digits" {
+  number = "1234567890".repeat(501)
+  expect value_of(each("T{number}", number)) == number
+  expect value_of("1/{number}") == "1/{number}"
+}
+
 test "a target is a fraction or a whole number" {
   expect value_of(each("-3/5", "3/-5", " -6 / +10 ")) == "-3/5"
   expect value_of(each("7", "+7", "007", "14/2")) == "7"
