@@ -88,15 +88,14 @@ fn moves_to_zero(top: Integer, bottom: Integer) -> List<Run> {
 
   // A rotation makes a positive fraction negative, and makes infinity zero.
   if not top.is_zero() and (bottom.is_zero() or top.negative == bottom.negative) {
-    proof model.leap_after(start, runs, Run.once(:rotate), start)
     runs.push(Run.once(:rotate))
     swap(edit a, edit b)
   }
 
   while not a.is_zero() {
     // The runs so far have brought the tangle to -a/b, which isn't infinity.
-    invariant b.value() > 0
     invariant alike(played(start, spelled(runs)), Ratio { top: -a.value(), bottom: b.value() })
+    invariant b.value() > 0
     invariant spelled(runs).size + descent(a.value(), b.value()) == distance(start)
     decreases a.value() + b.value()
 

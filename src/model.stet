@@ -176,14 +176,6 @@ pub proof fn mirror_stays_reduced(ratio: Ratio) {
 pub proof fn some_part_is_odd(ratio: Ratio) {
   require is_reduced(ratio)
   claim ratio.top % 2 != 0 or ratio.bottom % 2 != 0
-
-  prove every m: Multiples {
-    if ratio.top % 2 == 0 and ratio.bottom % 2 == 0 { not make_one(m, ratio) }
-  } by {
-    half = Ratio { top: ratio.top / 2, bottom: ratio.bottom / 2 }
-    prove m.of_top * ratio.top + m.of_bottom * ratio.bottom
-      == 2 * (m.of_top * half.top + m.of_bottom * half.bottom)
-  }
 }
 
 // Equal fractions are multiples of their reduced form. If both are reduced, each is a multiple of
@@ -192,10 +184,10 @@ pub proof fn reduced_form_is_unique(a: Ratio, b: Ratio) {
   require is_reduced(a), is_reduced(b), is_equal(a, b)
   claim alike(a, b)
 
-  // b is a times `up`, and a is b times `down`, so both of those are 1 or both are -1.
   prove every m: Multiples {
     if make_one(m, a) { alike(a, b) }
   } by {
+    // b is a times `up`, and a is b times `down`, so both of those are 1 or both are -1.
     prove every n: Multiples {
       if make_one(n, b) { alike(a, b) }
     } by {

@@ -67,7 +67,6 @@ pub fn first_moves(runs: [Run], limit: Size) -> List<Move> {
     spec was_full = singles.size >= limit
     spec earlier = singles
     while singles.size < limit and big.Nat.from_u64(done).compare(run.count) < 0 {
-      invariant done <= run.count.value()
       invariant singles == earlier + repeated(run.figure, done)
       invariant if was_full { done == 0 }
       decreases run.count.value() - done
