@@ -249,6 +249,7 @@ fn draw_shape(shape: Shape, standing: Places) -> Drawing {
 // `limit` crossings across and as many down, and shades over any others.
 pub fn draw(fraction: Fraction, standing: Places, names: Names, limit: Limit) -> List<Text> {
   proved require standing.can_hold(fraction.ratio())
+  claim draw_shape.calls.size == 1
   claim every draw_shape(_, holders) returned drawn {
     alike(drawn.tangle, fraction.ratio()) and holders == standing
   }
