@@ -27,3 +27,5 @@
 - `show` joins its arguments with spaces. Each of `same`'s two tangles has to be one argument.
 - The four names have to differ. `--steps` goes up to 1,000,000 and `--size` up to 500. Neither
   shortens the "To undo" line, which always has every move.
+- Spaces around a name are dropped, and a control character in one is printed as `�`.
+- Infinity has no sign when it's spelled out. `-inf` is refused as an unknown option.
