@@ -318,6 +318,14 @@ test "infinity is shown in the same way, however it's spelled" with scenarios {
   })
 }
 
+// A rotation takes 0 to -1/0, so a leader may well write it with its sign.
+test "minus infinity is infinity" with scenarios {
+  with_tool(() => {
+    expect run_command("same R -inf")
+      == CommandResult { stdout: "The same tangle: both are infinity.\n" }
+  })
+}
+
 test "names of any width stand beside their own ends" with scenarios {
   with_tool(
     () => expect_start(
