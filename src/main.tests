@@ -326,6 +326,27 @@ test "minus infinity is infinity" with scenarios {
   })
 }
 
+test "any fraction can have a sign, however it's spelled and wherever it's typed" (
+  top: u8,
+  bottom: Count,
+) with scenarios {
+  if top == 0 and bottom == 0 { return }
+  (sign, factor) = each(("", 1), ("+", 1), ("-", -1))
+  (spelling, value) = each(
+    ("{top}/{bottom}", Value.of(factor * top, bottom)),
+    ("{top}", Value.of(factor * top, 1)),
+    ("infinity", Value.of(factor, 0)),
+    ("Inf", Value.of(factor, 0)),
+    ("∞", Value.of(factor, 0)),
+  )
+  fraction = value.in_lowest_terms()
+  with_tool(() => {
+    _ = expect_show(sign + spelling, fraction, steps: 1, size: 1)
+    expect_verdict(sign + spelling, fraction, "T", "1")
+    expect_verdict("R", "infinity", sign + spelling, fraction)
+  })
+}
+
 test "names of any width stand beside their own ends" with scenarios {
   with_tool(
     () => expect_start(
