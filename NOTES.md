@@ -18,7 +18,7 @@
 7. The diagram shows the tangle that we're holding, with each rope in the right hands.
 
 ## Other rules
-- There's one infinity, so `1/0`, `-3/0`, `inf` and `∞` are all the same. `0/0` is refused.
+- There's one infinity, so `1/0`, `-3/0`, `inf`, `-inf` and `∞` are all the same. `0/0` is refused.
 - An empty sequence is the tangle 0.
 - For a target fraction, people stand where its "To tie" moves leave them.
 - Only the fraction decides whether tangles are the same, and not who stands where. Undoing a tangle
@@ -28,4 +28,3 @@
 - The four names have to differ. `--steps` goes up to 1,000,000 and `--size` up to 500. Neither
   shortens the "To undo" line, which always has every move.
 - Spaces around a name are dropped, and a control character in one is printed as `�`.
-- Infinity has no sign when it's spelled out. `-inf` is refused as an unknown option.

@@ -84,8 +84,15 @@ fn run(command: Command) -> u8 {
   }
 }
 
+// cli knows that -3 isn't an option, but would take -inf for one.
+fn without_dash_on_infinity(argument: Str) -> Str {
+  if notation.is_infinity(argument) { argument.trim_prefix("-") } else { argument }
+}
+
 fn main() -> u8 {
-  command = cli.read<Command>("untangle") catch e { return cli.report(e) }
+  arguments = Env.args()
+  words = arguments.map(argument => without_dash_on_infinity(argument))
+  command = cli.parse<Command>("untangle", words) catch e { return cli.report(e) }
   run(command) catch mistake {
     io.report(2, "untangle: {system.unquoted_line("{mistake}")}")
   }

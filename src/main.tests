@@ -73,6 +73,18 @@ test "a mistake exits with 2, and prints no answer" with scenarios {
   })
 }
 
+test "a mistyped option is named, and help is given when it's asked for" with scenarios {
+  with_tool(() => {
+    expect run_command("show -inf --step 3") == CommandResult {
+      exit_code: 2,
+      stderr: "untangle: unknown option --step. Did you mean --steps? (see --help)\n",
+    }
+
+    expect_start("--help", "usage: untangle COMMAND\n")
+    expect_start(each("show -h", "help show"), "usage: untangle show [options] TANGLE...\n")
+  })
+}
+
 fn expect_end(arguments: Str, lines: Str) {
   ran = run_command(arguments)
   expect ran.exit_code == 0 and ran.stderr == ""

@@ -52,9 +52,15 @@ pub fn Entry.tying_moves(take self) -> List<Run> {
 
 pub fn parse(typed: Str) -> Entry {
   text = typed.trim()
-  if text.lower_ascii() is "infinity" | "inf" | "∞" { return :target(parse_target("1/0")) }
+  if is_infinity(text) { return :target(parse_target("1/0")) }
   if text.get(0) is some('0'..='9' | '-' | '+') { return :target(parse_target(text)) }
   :moves(parse_moves(text))
+}
+
+// There's one infinity, so a sign makes no difference to it.
+pub fn is_infinity(text: Str) -> Bool {
+  unsigned = text.strip_prefix("-") else text.trim_prefix("+")
+  unsigned.lower_ascii() is "infinity" | "inf" | "∞"
 }
 
 fn parse_target(text: Str) -> Target {

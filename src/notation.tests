@@ -23,12 +23,13 @@ test "counts and targets have no limit on their digits" {
 test "a target is a fraction or a whole number" {
   expect value_of(each("-3/5", "3/-5", " -6 / +10 ")) == "-3/5"
   expect value_of(each("7", "+7", "007", "14/2")) == "7"
-  expect value_of(each("infinity", "INF", "∞", "1/0", "-4/0")) == "infinity"
+  expect value_of(each("infinity", "INF", "∞", "-inf", "+∞", "1/0", "-4/0")) == "infinity"
 }
 
 test "mistakes are refused" {
   expect parse(each("0/0", "-0/00")) fails :zero_over_zero
   expect parse(each("1/", "1/2/3", "1.5", "1 1/2", "-", "3T", "-T")) fails :not_a_fraction
+  expect parse(each("--inf", "-+inf", "+-inf", "-info")) fails :not_a_fraction
   expect parse("TTXr") fails :not_a_move("Xr")
   expect parse("T 3") fails :not_a_move("3")
   expect parse("T-1") fails :not_a_move("-1")
