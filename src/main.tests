@@ -375,3 +375,11 @@ test "names of any width stand beside their own ends" with scenarios {
     )
   )
 }
+
+test "a name that can't be seen, or can't be told from another, is refused" with scenarios {
+  names = each("\u{200b},Ben,Cat,Dan", "Ann,Ann\u{200b},Cat,Dan", "Zo\u{eb},Zoe\u{308},Cat,Dan")
+  with_tool(() => {
+    ran = run_command("show T --names '{names}'")
+    expect ran.exit_code == 2 and ran.stdout == ""
+  })
+}
