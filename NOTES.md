@@ -25,6 +25,8 @@
   needn't put people back where they started.
 - A count comes straight after its move, and `(TRT)` is the only group that can have one.
 - `show` joins its arguments with spaces. Each of `same`'s two tangles has to be one argument.
-- The four names have to differ. `--steps` goes up to 1,000,000 and `--size` up to 500. Neither
-  shortens the "To undo" line, which always has every move.
+- `--steps` goes up to 1,000,000 and `--size` up to 500. Neither shortens the "To undo" line, which
+  always has every move.
+- The four names have to be visible, and to differ by more than invisible characters, the spaces
+  between their words or how an accent was typed. A difference of case or alphabet is enough.
 - Spaces around a name are dropped, and a control character in one is printed as `�`.

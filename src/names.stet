@@ -11,8 +11,14 @@ fn split_names(typed: Str) -> List<Text> {
 }
 
 fn is_roll(typed: Str) -> Bool {
-  names = split_names(typed)
-  names.size == 4 and Set.of(names).size == 4 and not names.has("")
+  looks = split_names(typed).map(name => look_of(name))
+  looks.size == 4 and Set.of(looks).size == 4 and looks.all(look => unicode.display_width(look) > 0)
+}
+
+// What a reader sees of a name. Unlike `unicode.name_key`, it keeps A apart from a.
+fn look_of(name: Str) -> Text {
+  visible = unicode.split_where(name, unicode.is_default_ignorable).join("")
+  unicode.nfc(unicode.words(visible).join(" "))
 }
 
 pub type Names { by_person: List<Text> } where by_person.size == 4
