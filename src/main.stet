@@ -93,7 +93,11 @@ fn main() -> u8 {
   arguments = Env.args()
   words = arguments.map(argument => without_dash_on_infinity(argument))
   command = cli.parse<Command>("untangle", words) catch e { return cli.report(e) }
-  run(command) catch mistake {
-    io.report(2, "untangle: {system.unquoted_line("{mistake}")}")
+  code = run(command) catch mistake {
+    return io.report(2, "untangle: {system.unquoted_line("{mistake}")}")
   }
+
+  // The runtime only reports lost output if the code is 0, and 1 is an answer too.
+  if Stdout.flush() is :failed(_) { return io.report(101, "untangle: couldn't print the answer") }
+  code
 }
