@@ -59,6 +59,12 @@ fn run(command: Command) -> u8 {
       and second_tying == notation.parse(second).tying_moves()
   }
 
+  // A command only fails if one of its tangles can't be read.
+  claim fails == (notation.parse failed _)
+
+  // `show` makes its report, and exits with 0.
+  claim if succeeds and command is :show(_, _) { report.show.calls.size == 1 and result == 0 }
+
   // `same` exits with 0 if the tangles are the same, and with 1 if they aren't.
   claim if succeeds and command is :same(_, _) {
     (result == 0 and report.compare returned true)

@@ -6,7 +6,8 @@ import printf
 import scan
 import system
 import ./euclid { Target }
-import ./moves { Figure, Run }
+import ./model { played }
+import ./moves { Figure, Run, spelled }
 
 pub type Entry = moves(List<Run>) | target(Target)
 
@@ -44,6 +45,12 @@ const spellings: List<(Text, Figure)> = [
 
 // Returns the entry's own moves, or those that tie its target.
 pub fn Entry.tying_moves(take self) -> List<Run> {
+  claim if old self is :moves(runs) { result == runs }
+  claim if old self is :target(target) {
+    model.is_equal(played(model.untangled(), spelled(result)), target.ratio())
+      and spelled(result).size == spelled(euclid.tying_moves(target)).size
+  }
+
   match take self {
     :moves(runs) => runs
     :target(target) => euclid.tying_moves(target)
