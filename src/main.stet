@@ -24,10 +24,12 @@ type Command =
 type Words = List<Text> where it.size > 0
 
 data Show {
-  names: Roll = "Ann,Ben,Cat,Dan",  // who starts where, clockwise from the top left
-  steps: StepLimit = 40,            // list up to N undoing moves one by one
-  size: diagram.Limit = 10,         // draw up to N crossings across, and N down
+  names: Roll = usual_names,  // who starts where, clockwise from the top left
+  steps: StepLimit = 40,      // list up to N undoing moves one by one
+  size: diagram.Limit = 10,   // draw up to N crossings across, and N down
 }
+
+const usual_names: Roll = "Ann,Ben,Cat,Dan"
 
 type StepLimit = Int where 0 <= it <= 1_000_000
 
@@ -38,8 +40,6 @@ Show is cli.Cli {
 }
 
 fn run(command: Command) -> u8 {
-  claim never panics except ["deep recursion"]
-
   // The options reach the report as they were given.
   claim before report.show(_, layout) {
     command is :show(_, show)
@@ -96,6 +96,17 @@ fn without_dash_on_infinity(argument: Str) -> Str {
 }
 
 fn main() -> u8 {
+  claim never panics except ["deep recursion"]
+
+  // The exit code is the one that was chosen, unless the answer was lost.
+  claim if Stdout.flush returned :failed(_) {
+    result == 101
+  } else {
+    every run(_) returned chosen { result == chosen }
+  }
+
+  claim if run failed _ { result == 2 }
+
   arguments = Env.args()
   words = arguments.map(argument => without_dash_on_infinity(argument))
   command = cli.parse<Command>("untangle", words) catch e { return cli.report(e) }

@@ -58,6 +58,8 @@ pub fn Entry.tying_moves(take self) -> List<Run> {
 }
 
 pub fn parse(typed: Str) -> Entry {
+  claim terminates
+
   text = typed.trim()
   if is_infinity(text) { return :target(parse_target("1/0")) }
   if text.get(0) is some('0'..='9' | '-' | '+') { return :target(parse_target(text)) }
@@ -92,9 +94,13 @@ fn parse_moves(text: Str) -> List<Run> {
     figure =
       eat_figure(edit scanner) else fail Mistake.not_a_move(text.last_bytes(scanner.remaining()))
 
-    count = Nat.parse_decimal(scanner.eat_while(digits), system.no_limit)
-    runs.push(Run { figure, count: count else Nat.from_u64(1) })
+    runs.push(Run { figure, count: parse_count(scanner.eat_while(digits)) })
   }
+}
+
+fn parse_count(text: Str) -> Nat {
+  if text.is_empty() { return Nat.from_u64(1) }
+  Nat.parse_decimal(text, system.no_limit) else panic("it's all digits")
 }
 
 fn eat_figure(edit scanner: scan.Scanner) -> Figure? {

@@ -13,7 +13,7 @@ expect value_of("T (TRT)99999999999999999999") == "1/100000000000000000000"
 
 expect value_of("T\tT\r\nR,,T") == "1/2"
 
-// big reads 5,000 digits unless it's told otherwise, and a count that isn't read is taken as 1.
+// big reads 5,000 digits unless it's told otherwise.
 test "counts and targets have no limit on their digits" {
   number = "1234567890".repeat(501)
   expect value_of(each("T{number}", number)) == number
