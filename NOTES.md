@@ -6,6 +6,9 @@
   over, and a rotation is clockwise. The fractions are the same under any other choice.
 - SPEC.md doesn't say whether the diagram has a crossing for every twist that was made. It shows the
   tangle with its needless crossings shaken out, so equal fractions have the same shape.
+- Should names in a right-to-left script, such as Hebrew or Arabic, be supported? They're printed as
+  typed, so a terminal that reorders such text may show neighbors in each other's columns. We could
+  put direction marks around them, though not every terminal heeds those, or refuse them.
 
 ## Rules that must always hold
 1. The fraction is exact, however long we play: a twist adds one, and a rotation takes the negative
