@@ -76,3 +76,37 @@ pub fn spelled_out(printed: Str) -> Text {
 
   letters
 }
+
+// Writes a letter for each move as "To undo" would, as in "TT (TRT)3 R".
+pub fn written_out(letters: Str) -> Text {
+  letters.replace("TRT", "B")
+    .char_list()
+    .chunks_by(letter => letter)
+    .map(run => match run[0] {
+      'B' => if run.size <= 2 { "TRT ".repeat(run.size).trim() + "" } else { "(TRT){run.size}" }
+      else => if run.size <= 4 { "{run[0]}".repeat(run.size) } else { "{run[0]}{run.size}" }
+    })
+    .join(" ")
+}
+
+// Tries every sequence of up to `depth` moves, shorter ones first. Returns the first that reaches
+// each fraction.
+pub fn shortest_ways(from: Value, depth: Int) -> Map<Text, Text> {
+  var ways = Map<Text, Text>(), newest: List<(Game, Text)> = [(Game { value: from }, "")]
+  for _ in 0..=depth {
+    var next = List<(Game, Text)>()
+    for (game, letters) in newest {
+      if ways.has(game.fraction()) { continue }
+      ways[game.fraction()] = letters
+      for letter in ["T", "R"] {
+        var moved = copy game
+        moved.play(letter)
+        next.push((moved, letters + letter))
+      }
+    }
+
+    newest = next
+  }
+
+  ways
+}
