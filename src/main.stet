@@ -79,7 +79,11 @@ fn run(command: Command) -> u8 {
         max_crossings: show.size,
       }
 
-      report.show(notation.parse(words.join(" ")).tying_moves(), layout)
+      report.show(
+        notation.parse(words.join(" ")).tying_moves(),
+        layout,
+        line => Console.print(line),
+      )
       0
     }
     :same(first, second) => {

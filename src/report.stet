@@ -1,4 +1,4 @@
-// What the commands print.
+// What the commands print. A long report passes each line to `print`, and stops if that fails.
 import big { Nat }
 import io
 import unicode
@@ -21,15 +21,15 @@ spec fn is_reached_by(singles: [Move], fraction: Fraction, standing: Places) -> 
 }
 
 // Describes the tangle that `tying` makes from untangled ropes, and how to undo it.
-pub fn show(tying: [Run], layout: Layout) {
-  claim diagram.draw.calls.size == 1 and print_steps.calls.size == 1
+pub fn show<E>(tying: [Run], layout: Layout, print: fn(Str) fails E) {
+  claim if succeeds { diagram.draw.calls.size == 1 and print_steps.calls.size == 1 }
   claim before diagram.draw(drawn, holders, names, size) {
     is_reached_by(spelled(tying), drawn, holders)
       and names == layout.names
       and size == layout.max_crossings
   }
 
-  claim before print_steps(from, holders, listed, given) {
+  claim before print_steps(from, holders, listed, given, _) {
     is_reached_by(spelled(tying), from, holders)
       and model.is_zero(played(from.ratio(), spelled(listed)))
       and given == layout
@@ -37,19 +37,17 @@ pub fn show(tying: [Run], layout: Layout) {
 
   fraction = Fraction.tied_by(tying)
   undoing = euclid.undoing_moves(fraction)
-  Console.print("Fraction: {fraction}")
-  Console.print("To tie:   {describe_moves(tying)}")
-  Console.print("To undo:  {describe_moves(undoing)}")
-  Console.print("")
+  print("Fraction: {fraction}")
+  print("To tie:   {describe_moves(tying)}")
+  print("To undo:  {describe_moves(undoing)}")
+  print("")
 
   standing = places.start.after(tying)
   proof places.nobody_changes_ropes(spelled(tying))
-  for line in diagram.draw(fraction, standing, layout.names, layout.max_crossings) {
-    Console.print(line)
-  }
+  for line in diagram.draw(fraction, standing, layout.names, layout.max_crossings) { print(line) }
 
-  Console.print("")
-  print_steps(fraction, standing, undoing, layout)
+  print("")
+  print_steps(fraction, standing, undoing, layout, print)
 }
 
 fn describe_moves(runs: [Run]) -> Text {
@@ -65,13 +63,21 @@ const corners: List<Text> = ["Top left", "Top right", "Bottom right", "Bottom le
 
 // Prints where everyone stands now, and after each undoing move. If there are too many moves, it
 // skips from the first few to the last.
-fn print_steps(fraction: Fraction, standing: Places, undoing: [Run], layout: Layout) {
+fn print_steps<E>(
+  fraction: Fraction,
+  standing: Places,
+  undoing: [Run],
+  layout: Layout,
+  print: fn(Str) fails E,
+) {
   spec singles = spelled(undoing)
   spec listed = min(layout.max_steps, singles.size)
-  claim Steps.print_row.calls.size == 1 + listed + if listed < singles.size { 1 } else { 0 }
+  claim if succeeds {
+    Steps.print_row.calls.size == 1 + listed + if listed < singles.size { 1 } else { 0 }
+  }
 
   // Row n shows the nth move and where the first n leave us. A row after those shows the end.
-  claim before Steps.print_row(_, _, move, row_standing, row_fraction) {
+  claim before Steps.print_row(_, _, move, row_standing, row_fraction, _) {
     row = Steps.print_row.calls.size
     made = if row <= listed { singles[..row] } else { singles }
     row_standing == walked(standing, made)
@@ -82,8 +88,8 @@ fn print_steps(fraction: Fraction, standing: Places, undoing: [Run], layout: Lay
   total = moves.count_moves(undoing)
   shown = moves.first_moves(undoing, layout.max_steps)
   steps = Steps { names: layout.names, number_width: "{shown.size}".size }
-  steps.print_cells("Step", "Move", corners, "Fraction")
-  steps.print_row("now", none, standing, fraction)
+  print(steps.line("Step", "Move", corners, "Fraction"))
+  steps.print_row("now", none, standing, fraction, print)
 
   var fraction_now = fraction, standing_now = standing
   for at, move in shown {
@@ -93,23 +99,30 @@ fn print_steps(fraction: Fraction, standing: Places, undoing: [Run], layout: Lay
 
     fraction_now = fraction_now.after(Run.single(move))
     standing_now = standing_now.after_move(move)
-    steps.print_row("{at + 1}", move, standing_now, fraction_now)
+    steps.print_row("{at + 1}", move, standing_now, fraction_now, print)
   }
 
   if total.compare(Nat.from_u64(u64(shown.size))) > 0 {
-    Console.print("(use --steps to see more)")
-    steps.print_row("end", none, standing.after(undoing), fraction.after_all(undoing))
+    print("(use --steps to see more)")
+    steps.print_row("end", none, standing.after(undoing), fraction.after_all(undoing), print)
   }
 }
 
 // The table of steps. The fraction is its last column, since that can be any width.
 type Steps { names: Names, number_width: Int }
 
-fn Steps.print_row(self, step: Str, move: Move?, standing: Places, fraction: Fraction) {
-  @print_cells(step, move?.name else "", @names.clockwise(standing), "{fraction}")
+fn Steps.print_row<E>(
+  self,
+  step: Str,
+  move: Move?,
+  standing: Places,
+  fraction: Fraction,
+  print: fn(Str) fails E,
+) {
+  print(@line(step, move?.name else "", @names.clockwise(standing), "{fraction}"))
 }
 
-fn Steps.print_cells(self, step: Str, move: Str, people: [Text], fraction: Str) {
+fn Steps.line(self, step: Str, move: Str, people: [Text], fraction: Str) -> Text {
   require people.size == corners.size
 
   var line = "{step.pad_start(max(@number_width, 4))}  {move.pad_end(6)}  "
@@ -117,7 +130,7 @@ fn Steps.print_cells(self, step: Str, move: Str, people: [Text], fraction: Str) 
     line.add(unicode.pad_end(person, max(corners[at].size, @names.width()) + 2))
   }
 
-  Console.print(line + fraction)
+  line + fraction
 }
 
 // Says whether two sequences make the same tangle, and returns true if they do.
