@@ -5,6 +5,7 @@ import cli
 import io
 import system
 import ./diagram
+import ./lead
 import ./names { Names, Roll }
 import ./notation
 import ./report
@@ -20,6 +21,11 @@ type Command =
   // print a tangle, who stands where, and the moves that tie and undo it
   | show(tangle: Words, Show)
   | same(first: Text, second: Text)  // say whether two tangles are the same, and exit with 1 if not
+  // lead a live session from a tangle, or from untangled ropes, answering each line of input
+  //
+  // MOVES        make the moves, such as TTRT or "twist, rotate"
+  // quit         end the session
+  | lead(tangle: List<Text>, Show)
 
 type Words = List<Text> where it.size > 0
 
@@ -37,6 +43,10 @@ Command is cli.Cli
 
 Show is cli.Cli {
   names as "--names A,B,C,D", steps as "--steps N", size as "--size N"
+}
+
+fn Show.layout(self) -> report.Layout {
+  report.Layout { names: Names(@names), max_steps: @steps, max_crossings: @size }
 }
 
 fn run(command: Command) -> u8 {
@@ -73,15 +83,9 @@ fn run(command: Command) -> u8 {
 
   match command {
     :show(words, show) => {
-      layout = report.Layout {
-        names: Names(show.names),
-        max_steps: show.steps,
-        max_crossings: show.size,
-      }
-
       report.show(
         notation.parse(words.join(" ")).tying_moves(),
-        layout,
+        show.layout(),
         line => Console.print(line),
       )
       0
@@ -91,6 +95,7 @@ fn run(command: Command) -> u8 {
       second_tying = notation.parse(second).tying_moves()
       if report.compare(first_tying, second_tying) { 0 } else { 1 }
     }
+    :lead(words, show) => lead.run(notation.parse(words.join(" ")).tying_moves(), show.layout())
   }
 }
 

@@ -10,6 +10,7 @@ import ./moves { Move, Run, spelled }
 import ./names { Names }
 import ./notation
 import ./places { Places, walked }
+import ./session { Session }
 
 pub data Layout { names: Names, max_steps: Size, max_crossings: diagram.Limit }
 
@@ -48,6 +49,19 @@ pub fn show<E>(tying: [Run], layout: Layout, print: fn(Str) fails E) {
 
   print("")
   print_steps(fraction, standing, undoing, layout, print)
+}
+
+// Returns the line that says where a session stands, and how far that is from its goal.
+pub fn status(session: Session, names: Names) -> Text {
+  now = session.now()
+  count = moves.count_moves(session.plan())
+  remaining = match count.to_u64() {
+    some(0) => "That's the goal"
+    some(1) => "1 move to {session.goal}"
+    else => "{count} moves to {session.goal}"
+  }
+
+  "Now {now.fraction}: {names.clockwise(now.standing).join(", ")}. {remaining}."
 }
 
 fn describe_moves(runs: [Run]) -> Text {

@@ -1,0 +1,52 @@
+// A live session, which answers each line of standard input as it arrives.
+must only panic explicitly
+
+import big { Nat }
+import io
+import system
+import ./moves { Run }
+import ./report { Layout }
+import ./request { Refusal, Request }
+import ./session { Session }
+
+type Ending = quit | lost_output
+
+// Leads a session from the tangle that `tying` makes, and returns the exit code.
+pub fn run(tying: [Run], layout: Layout) -> u8 {
+  var session = Session(tying), line_number = Nat.zero(), code: u8 = 0
+  {
+    print_status(session, layout)
+    io.each_stdin_line(line => {
+      line_number = line_number.add(Nat.from_u64(1))
+      answer(edit session, request.parse(line.utf8_lossy()), layout) catch Refusal(refusal) {
+        code = io.report(2, "untangle: {system.unquoted_line("line {line_number}: {refusal}")}")
+      }
+    })
+  } catch e {
+    match e {
+      Ending(:quit) => {}
+      Ending(:lost_output) => return io.report(101, "untangle: couldn't print the answer")
+      io.Error(error) => return io.report(2, "untangle: {error}")
+    }
+  }
+
+  code
+}
+
+fn answer(edit session: Session, asked: Request, layout: Layout) {
+  match asked {
+    :nothing => {}
+    :moves(runs) => {
+      session.make(runs)
+      print_status(session, layout)
+    }
+    :quit => fail Ending.quit
+  }
+}
+
+fn print_status(session: Session, layout: Layout) { print(report.status(session, layout.names)) }
+
+// Unlike Console.print, this writes at once, and fails if the reader has closed the pipe.
+fn print(line: Str) {
+  io.write_stdout("{line}\n") catch _ { fail Ending.lost_output }
+}

@@ -1,0 +1,86 @@
+// These tests run whole sessions through the real main, on a simulated machine.
+import server/scenarios { CommandResult, becomes_true, run_command, start_command }
+import ./main
+
+fn with_tool(scene: fn()) { scenarios.run(main.main, autostart: false, scene) }
+
+const at_zero = "Now 0: Ann, Ben, Cat, Dan. That's the goal.\n"
+const at_one = "Now 1: Ann, Cat, Ben, Dan. 2 moves to 0.\n"
+
+test "a session starts from its tangle, or from untangled ropes" with scenarios {
+  with_tool(() => {
+    expect run_command("lead") == CommandResult { stdout: at_zero }
+    expect run_command(each("lead 3/2", "lead T TRT T"))
+      == CommandResult { stdout: "Now 3/2: Dan, Ann, Ben, Cat. 6 moves to 0.\n" }
+    expect run_command("lead -inf --names a,b,c,d")
+      == CommandResult { stdout: "Now infinity: d, a, b, c. 1 move to 0.\n" }
+  })
+}
+
+test "a bad tangle or option is refused as show refuses it" with scenarios {
+  arguments =
+    each("0/0", "TTX", "1 2", "T --names a,b,c", "T --steps -1", "T --size 0", "T --step 3")
+  with_tool(() => {
+    ran = run_command("lead {arguments}", input: "T\n")
+    expect ran == run_command("show {arguments}")
+    expect ran.exit_code == 2 and ran.stdout == ""
+  })
+}
+
+test "blank lines and spaces are ignored, and so is all that follows quit" with scenarios {
+  input = each("T", "\n \t\n twist \r\n\n", "\u{a0}t\u{3000}\n", "T\n QUIT \nnonsense\nT\n")
+  with_tool(() => {
+    expect run_command("lead", input) == CommandResult { stdout: at_zero + at_one }
+  })
+}
+
+test "a refused line is named, none of its moves are made, and the session goes on" with scenarios {
+  jump = "ropes can't jump to a fraction. To aim for one, type goal before it"
+  expected = "expected a move such as T, R, T5 or (TRT)5 at"
+  (line, message) = each(
+    ("TRX", "{expected} \"X\""),
+    ("quit now", "{expected} \"quit now\""),
+    ("3T", "{expected} \"3T\""),
+    ("T\u{1b}[2J", "{expected} \"�[2J\""),
+    ("3/2", jump),
+    ("-Inf", jump),
+    ("0/0", jump),
+  )
+  with_tool(() => {
+    expect run_command("lead", input: "\n\n{line}\nT\nquit\n") == CommandResult {
+      exit_code: 2,
+      stdout: at_zero + at_one,
+      stderr: "untangle: line 3: {message}\n",
+    }
+  })
+}
+
+test "a line that isn't UTF-8 is refused like any other" with scenarios {
+  with_tool(() => {
+    ran = run_command("lead", input: ['R', 0xff, '\n', 'T'])
+    expect ran.exit_code == 2 and ran.stdout == at_zero + at_one
+    expect ran.stderr.starts_with("untangle: line 1: ") and ran.stderr.lines().size == 1
+  })
+}
+
+test "each answer appears before the next line is awaited" with scenarios {
+  with_tool(() => {
+    session = start_command("lead")
+    expect becomes_true(1s, () => session.stdout() == at_zero)
+    session.type_text("T\n")
+    expect becomes_true(1s, () => session.stdout() == at_zero + at_one)
+    session.type_text("quit\n")
+    expect session.wait_for_exit(1s) == 0
+  })
+}
+
+test "lost output ends the session, even if its input stays open" with scenarios {
+  with_tool(() => {
+    session = start_command("lead")
+    expect becomes_true(1s, () => session.stdout() == at_zero)
+    session.close_output()
+    session.type_text(each("T\n", "X\nT\n"))
+    expect session.wait_for_exit(1s) == 101
+    expect session.stderr().ends_with("untangle: couldn't print the answer\n")
+  })
+}
