@@ -40,6 +40,14 @@ fn answer(edit session: Session, asked: Request, layout: Layout) {
       session.make(runs)
       print_status(session, layout)
     }
+    :back => {
+      if not session.back() { fail Refusal.nothing_to_forget }
+      print_status(session, layout)
+    }
+    :goal(tying) => {
+      session.aim_at(tying)
+      print_status(session, layout)
+    }
     :quit => fail Ending.quit
   }
 }

@@ -45,6 +45,13 @@ test "a refused line is named, none of its moves are made, and the session goes 
     ("3/2", jump),
     ("-Inf", jump),
     ("0/0", jump),
+    ("back", "there are no moves to take back"),
+    ("back 1", "{expected} \"back 1\""),
+    ("Goal ", "goal needs a tangle, as in goal 3/5 or goal TTRT"),
+    ("goal 0/0", "no tangle has the fraction 0/0"),
+    ("goal 1/", "expected a fraction such as 3/5, -2 or infinity"),
+    ("goal TX", "{expected} \"X\""),
+    ("goal3", "{expected} \"goal3\""),
   )
   with_tool(() => {
     expect run_command("lead", input: "\n\n{line}\nT\nquit\n") == CommandResult {
@@ -82,5 +89,64 @@ test "lost output ends the session, even if its input stays open" with scenarios
     session.type_text(each("T\n", "X\nT\n"))
     expect session.wait_for_exit(1s) == 101
     expect session.stderr().ends_with("untangle: couldn't print the answer\n")
+  })
+}
+
+// `refused` has the numbers of the lines that have to be refused.
+fn expect_session(arguments: Str, input: Str, output: Str, refused: [Int] = []) {
+  ran = run_command(arguments, input)
+  expect ran.stdout == "{output}\n"
+  expect ran.exit_code == if refused.is_empty() { 0 } else { 2 }
+  messages = ran.stderr.lines()
+  expect messages.size == refused.size
+  for at, number in refused { expect messages[at].starts_with("untangle: line {number}: ") }
+}
+
+test "back forgets a line at a time, as far as the start, and leaves the goal" with scenarios {
+  with_tool(() => {
+    expect_session(
+      "lead T",
+      input: "TT R\ngoal 2\nT5\nBack\nback\nback\nR",
+      output: """
+        Now 1: Ann, Cat, Ben, Dan. 2 moves to 0.
+        Now -1/3: Dan, Ann, Cat, Ben. 7 moves to 0.
+        Now -1/3: Dan, Ann, Cat, Ben. 4 moves to 2.
+        Now 14/3: Dan, Cat, Ann, Ben. 15 moves to 2.
+        Now -1/3: Dan, Ann, Cat, Ben. 4 moves to 2.
+        Now 1: Ann, Cat, Ben, Dan. 1 move to 2.
+        Now -1: Dan, Ann, Cat, Ben. 2 moves to 2.
+        """,
+      refused: [6],
+    )
+  })
+}
+
+test "each refused line gets one message" with scenarios {
+  with_tool(() => {
+    expect_session(
+      "lead",
+      input: "TT\n\nTRX\ngoal 0/0\ngoal\nR\n",
+      output: """
+        Now 0: Ann, Ben, Cat, Dan. That's the goal.
+        Now 2: Ann, Ben, Cat, Dan. 5 moves to 0.
+        Now -1/2: Dan, Ann, Ben, Cat. 4 moves to 0.
+        """,
+      refused: [3, 4, 5],
+    )
+  })
+}
+
+test "a goal is shown reduced, however it's typed" with scenarios {
+  line = each("goal 2/4", "GOAL\t-1 / -2", " goal  twist, T (TRT)0 RT ")
+  with_tool(() => {
+    expect_session("lead", line, output: "{at_zero}Now 0: Ann, Ben, Cat, Dan. 4 moves to 1/2.")
+  })
+}
+
+test "a line of moves that changes nothing is still the one that back forgets" with scenarios {
+  line = each("T0", ",", "R4")
+  with_tool(() => {
+    expect run_command("lead", input: "T\n{line}\nback\nback\n")
+      == CommandResult { stdout: at_zero + at_one + at_one + at_one + at_zero }
   })
 }

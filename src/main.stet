@@ -24,6 +24,8 @@ type Command =
   // lead a live session from a tangle, or from untangled ropes, answering each line of input
   //
   // MOVES        make the moves, such as TTRT or "twist, rotate"
+  // back         forget the last line of moves that still stands
+  // goal TANGLE  aim for that tangle, in place of 0
   // quit         end the session
   | lead(tangle: List<Text>, Show)
 

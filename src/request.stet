@@ -5,26 +5,36 @@ import unicode
 import ./moves { Run }
 import ./notation { Mistake }
 
-pub type Request = nothing | moves(List<Run>) | quit
+// A goal is given by the moves that would tie it.
+pub type Request = nothing | moves(List<Run>) | back | goal(List<Run>) | quit
 
-pub type Refusal = mistyped(Mistake) | bare_fraction
+pub type Refusal = mistyped(Mistake) | bare_fraction | no_goal | nothing_to_forget
 
 Refusal is Shown {
   fn text(self) -> Text {
     match self {
       :mistyped(mistake) => "{mistake}"
       :bare_fraction => "ropes can't jump to a fraction. To aim for one, type goal before it"
+      :no_goal => "goal needs a tangle, as in goal 3/5 or goal TTRT"
+      :nothing_to_forget => "there are no moves to take back"
     }
   }
 }
 
 pub fn parse(line: Str) -> Request {
   text = unicode.trim(line)
+  word = unicode.words(text).first() else return :nothing
+  if word.lower_ascii() == "goal" { return :goal(parse_goal(text[word.size..])) }
   match text.lower_ascii() {
-    "" => :nothing
+    "back" => :back
     "quit" => :quit
     else => :moves(parse_moves(text))
   }
+}
+
+fn parse_goal(text: Str) -> List<Run> {
+  if text.is_empty() { fail Refusal.no_goal }
+  notation.parse(unicode.trim(text)).tying_moves() catch mistake { fail Refusal.mistyped(mistake) }
 }
 
 fn parse_moves(text: Str) -> List<Run> {

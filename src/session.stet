@@ -33,5 +33,14 @@ pub fn Session.make(edit self, runs: [Run]) {
   })
 }
 
+// Forgets the last line of moves, or returns false if there's none.
+pub fn Session.back(edit self) -> Bool {
+  if @stops.size == 1 { return false }
+  @stops.pop()
+  true
+}
+
+pub fn Session.aim_at(edit self, tying: [Run]) { @goal = Fraction.tied_by(tying) }
+
 // Returns the shortest way from here to the goal.
 pub fn Session.plan(self) -> List<Run> { route.between(@now().fraction, @goal) }
