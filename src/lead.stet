@@ -48,6 +48,9 @@ fn answer(edit session: Session, asked: Request, layout: Layout) {
       session.aim_at(tying)
       print_status(session, layout)
     }
+    :hint => print(report.hint(session))
+    :plan => report.plan(session, layout, line => print(line))
+    :show => report.show(session.tying(), layout, line => print(line))
     :quit => fail Ending.quit
   }
 }

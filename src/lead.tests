@@ -86,7 +86,7 @@ test "lost output ends the session, even if its input stays open" with scenarios
     session = start_command("lead")
     expect becomes_true(1s, () => session.stdout() == at_zero)
     session.close_output()
-    session.type_text(each("T\n", "X\nT\n"))
+    session.type_text(each("T\n", "X\nT\n", "hint\n", "plan\n", "show\n"))
     expect session.wait_for_exit(1s) == 101
     expect session.stderr().ends_with("untangle: couldn't print the answer\n")
   })
@@ -148,5 +148,145 @@ test "a line of moves that changes nothing is still the one that back forgets" w
   with_tool(() => {
     expect run_command("lead", input: "T\n{line}\nback\nback\n")
       == CommandResult { stdout: at_zero + at_one + at_one + at_one + at_zero }
+  })
+}
+
+test "hints lead to the goal, and the session goes on from there" with scenarios {
+  with_tool(() => {
+    expect_session(
+      "lead",
+      input: "twist\nT\n\n  rotate, t  \nhint\nR\nTT\nhint\nT\nquit\nnonsense\n",
+      output: """
+        Now 0: Ann, Ben, Cat, Dan. That's the goal.
+        Now 1: Ann, Cat, Ben, Dan. 2 moves to 0.
+        Now 2: Ann, Ben, Cat, Dan. 5 moves to 0.
+        Now 1/2: Dan, Ben, Ann, Cat. 3 moves to 0.
+        Next: rotate.
+        Now -2: Cat, Dan, Ben, Ann. 2 moves to 0.
+        Now 0: Cat, Dan, Ben, Ann. That's the goal.
+        Next: nothing.
+        Now 1: Cat, Ben, Dan, Ann. 2 moves to 0.
+        """,
+    )
+  })
+}
+
+test "plan gives the shortest way to each goal" with scenarios {
+  with_tool(() => {
+    expect_session("lead 3/2", input: "goal 6/10\nplan\nhint\ngoal TTRT\nplan\n", output: """
+      Now 3/2: Dan, Ann, Ben, Cat. 6 moves to 0.
+      Now 3/2: Dan, Ann, Ben, Cat. 3 moves to 3/5.
+      To reach 3/5: TRT  (3 moves)
+      Step  Move    Top left  Top right  Bottom right  Bottom left  Fraction
+       now          Dan       Ann        Ben           Cat          3/2
+         1  twist   Dan       Ben        Ann           Cat          5/2
+         2  rotate  Cat       Dan        Ben           Ann          -2/5
+         3  twist   Cat       Ben        Dan           Ann          3/5
+      Next: twist.
+      Now 3/2: Dan, Ann, Ben, Cat. 5 moves to 1/2.
+      To reach 1/2: R TRT R  (5 moves)
+      Step  Move    Top left  Top right  Bottom right  Bottom left  Fraction
+       now          Dan       Ann        Ben           Cat          3/2
+         1  rotate  Cat       Dan        Ann           Ben          -2/3
+         2  twist   Cat       Ann        Dan           Ben          1/3
+         3  rotate  Ben       Cat        Ann           Dan          -3
+         4  twist   Ben       Ann        Cat           Dan          -2
+         5  rotate  Dan       Ben        Ann           Cat          1/2
+      """)
+  })
+}
+
+test "a session can start from infinity, and aim for it" with scenarios {
+  with_tool(() => {
+    expect_session(
+      "lead -inf",
+      input: "T3\nhint\ngoal 1/0\nplan\n3/2\nR\nplan\n",
+      output: """
+        Now infinity: Dan, Ann, Ben, Cat. 1 move to 0.
+        Now infinity: Dan, Ben, Ann, Cat. 1 move to 0.
+        Next: rotate.
+        Now infinity: Dan, Ben, Ann, Cat. That's the goal.
+        To reach infinity: no moves
+        Step  Move    Top left  Top right  Bottom right  Bottom left  Fraction
+         now          Dan       Ben        Ann           Cat          infinity
+        Now 0: Cat, Dan, Ben, Ann. 1 move to infinity.
+        To reach infinity: R  (1 move)
+        Step  Move    Top left  Top right  Bottom right  Bottom left  Fraction
+         now          Cat       Dan        Ben           Ann          0
+           1  rotate  Ann       Cat        Dan           Ben          infinity
+        """,
+      refused: [5],
+    )
+  })
+}
+
+test "show and plan follow the options, and show ignores the goal" with scenarios {
+  with_tool(() => {
+    expect_session(
+      "lead TT --names 'Jo Ann,Bo,Maximilian,Al' --steps 2",
+      input: "R\nT9\nback\ngoal -3\nT\nshow\nplan\n",
+      output: """
+        Now 2: Jo Ann, Bo, Maximilian, Al. 5 moves to 0.
+        Now -1/2: Al, Jo Ann, Bo, Maximilian. 4 moves to 0.
+        Now 17/2: Al, Bo, Jo Ann, Maximilian. 27 moves to 0.
+        Now -1/2: Al, Jo Ann, Bo, Maximilian. 4 moves to 0.
+        Now -1/2: Al, Jo Ann, Bo, Maximilian. 5 moves to -3.
+        Now 1/2: Al, Bo, Jo Ann, Maximilian. 4 moves to -3.
+        Fraction: 1/2
+        To tie:   T T R T  (4 moves)
+        To undo:  R TT  (3 moves)
+
+                Al ══╗   ╭── Bo
+                     ║ ╭─╯
+                     ╚═│═╗
+                     ╭─╯ ║
+                     │ ╔═╝
+                     ╰─║─╮
+        Maximilian ════╝ ╰── Jo Ann
+
+        Step  Move    Top left    Top right   Bottom right  Bottom left  Fraction
+         now          Al          Bo          Jo Ann        Maximilian   1/2
+           1  rotate  Maximilian  Al          Bo            Jo Ann       -2
+           2  twist   Maximilian  Bo          Al            Jo Ann       -1
+        (use --steps to see more)
+         end          Maximilian  Al          Bo            Jo Ann       0
+        To reach -3: TRT R  (4 moves)
+        Step  Move    Top left    Top right   Bottom right  Bottom left  Fraction
+         now          Al          Bo          Jo Ann        Maximilian   1/2
+           1  twist   Al          Jo Ann      Bo            Maximilian   3/2
+           2  rotate  Maximilian  Al          Jo Ann        Bo           -2/3
+        (use --steps to see more)
+         end          Bo          Maximilian  Jo Ann        Al           -3
+        """,
+    )
+  })
+}
+
+test "a goal that's 10^21 moves away is answered" with scenarios {
+  with_tool(() => {
+    expect_session(
+      "lead 1000000000000000000000 --steps 2",
+      input: "goal 999999999999999999999\ngoal 1\nplan\nR (TRT)999999999999999999999 R\n",
+      output: """
+        Now 1000000000000000000000: Ann, Ben, Cat, Dan. 2999999999999999999999 moves to 0.
+        Now 1000000000000000000000: Ann, Ben, Cat, Dan. 5 moves to 999999999999999999999.
+        Now 1000000000000000000000: Ann, Ben, Cat, Dan. 2999999999999999999999 moves to 1.
+        To reach 1: R (TRT)999999999999999999999 R  (2999999999999999999999 moves)
+        Step  Move    Top left  Top right  Bottom right  Bottom left  Fraction
+         now          Ann       Ben        Cat           Dan          1000000000000000000000
+           1  rotate  Dan       Ann        Ben           Cat          -1/1000000000000000000000
+           2  twist   Dan       Ben        Ann           Cat          999999999999999999999/1000000000000000000000
+        (use --steps to see more)
+         end          Dan       Ben        Cat           Ann          1
+        Now 1: Dan, Ben, Cat, Ann. That's the goal.
+        """,
+    )
+  })
+}
+
+test "the help lists the lines" with scenarios {
+  word = each("MOVES", "back", "goal TANGLE", "hint", "plan", "show", "quit")
+  with_tool(() => {
+    expect run_command("lead --help").stdout.contains("\n{word}  ")
   })
 }

@@ -26,6 +26,9 @@ type Command =
   // MOVES        make the moves, such as TTRT or "twist, rotate"
   // back         forget the last line of moves that still stands
   // goal TANGLE  aim for that tangle, in place of 0
+  // hint         print the first move of the shortest way to the goal
+  // plan         print that whole way, and list up to --steps of its moves
+  // show         print what the show command would for the moves so far
   // quit         end the session
   | lead(tangle: List<Text>, Show)
 

@@ -64,6 +64,18 @@ pub fn status(session: Session, names: Names) -> Text {
   "Now {now.fraction}: {names.clockwise(now.standing).join(", ")}. {remaining}."
 }
 
+pub fn hint(session: Session) -> Text {
+  "Next: {moves.first_moves(session.plan(), 1).first()?.name else "nothing"}."
+}
+
+// Describes the shortest way from where a session stands to its goal.
+pub fn plan<E>(session: Session, layout: Layout, print: fn(Str) fails E) {
+  now = session.now()
+  way = session.plan()
+  print("To reach {session.goal}: {describe_moves(way)}")
+  print_steps(now.fraction, now.standing, way, layout, print)
+}
+
 fn describe_moves(runs: [Run]) -> Text {
   count = moves.count_moves(runs)
   match count.to_u64() {
@@ -75,16 +87,16 @@ fn describe_moves(runs: [Run]) -> Text {
 
 const corners: List<Text> = ["Top left", "Top right", "Bottom right", "Bottom left"]
 
-// Prints where everyone stands now, and after each undoing move. If there are too many moves, it
+// Prints where everyone stands now, and after each move of `way`. If there are too many moves, it
 // skips from the first few to the last.
 fn print_steps<E>(
   fraction: Fraction,
   standing: Places,
-  undoing: [Run],
+  way: [Run],
   layout: Layout,
   print: fn(Str) fails E,
 ) {
-  spec singles = spelled(undoing)
+  spec singles = spelled(way)
   spec listed = min(layout.max_steps, singles.size)
   claim if succeeds {
     Steps.print_row.calls.size == 1 + listed + if listed < singles.size { 1 } else { 0 }
@@ -99,8 +111,8 @@ fn print_steps<E>(
       and move == if row <= listed { made.last() } else { none }
   }
 
-  total = moves.count_moves(undoing)
-  shown = moves.first_moves(undoing, layout.max_steps)
+  total = moves.count_moves(way)
+  shown = moves.first_moves(way, layout.max_steps)
   steps = Steps { names: layout.names, number_width: "{shown.size}".size }
   print(steps.line("Step", "Move", corners, "Fraction"))
   steps.print_row("now", none, standing, fraction, print)
@@ -118,7 +130,7 @@ fn print_steps<E>(
 
   if total.compare(Nat.from_u64(u64(shown.size))) > 0 {
     print("(use --steps to see more)")
-    steps.print_row("end", none, standing.after(undoing), fraction.after_all(undoing), print)
+    steps.print_row("end", none, standing.after(way), fraction.after_all(way), print)
   }
 }
 

@@ -6,7 +6,7 @@ import ./moves { Run }
 import ./notation { Mistake }
 
 // A goal is given by the moves that would tie it.
-pub type Request = nothing | moves(List<Run>) | back | goal(List<Run>) | quit
+pub type Request = nothing | moves(List<Run>) | back | goal(List<Run>) | hint | plan | show | quit
 
 pub type Refusal = mistyped(Mistake) | bare_fraction | no_goal | nothing_to_forget
 
@@ -27,6 +27,9 @@ pub fn parse(line: Str) -> Request {
   if word.lower_ascii() == "goal" { return :goal(parse_goal(text[word.size..])) }
   match text.lower_ascii() {
     "back" => :back
+    "hint" => :hint
+    "plan" => :plan
+    "show" => :show
     "quit" => :quit
     else => :moves(parse_moves(text))
   }

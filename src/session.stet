@@ -42,5 +42,8 @@ pub fn Session.back(edit self) -> Bool {
 
 pub fn Session.aim_at(edit self, tying: [Run]) { @goal = Fraction.tied_by(tying) }
 
+// Returns the start's moves, followed by those that still stand.
+pub fn Session.tying(self) -> List<Run> { @stops.flat_map(stop => stop.runs) }
+
 // Returns the shortest way from here to the goal.
 pub fn Session.plan(self) -> List<Run> { route.between(@now().fraction, @goal) }
