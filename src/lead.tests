@@ -1,6 +1,11 @@
 // These tests run whole sessions through the real main, on a simulated machine.
 import server/scenarios { CommandResult, becomes_true, run_command, start_command }
+import ./fraction { Fraction }
+import ./helpers { SmallCount }
 import ./main
+import ./notation
+import ./plain { Game, spelled_out, written_out }
+import ./route
 
 fn with_tool(scene: fn()) { scenarios.run(main.main, autostart: false, scene) }
 
@@ -288,5 +293,135 @@ test "the help lists the lines" with scenarios {
   word = each("MOVES", "back", "goal TANGLE", "hint", "plan", "show", "quit")
   with_tool(() => {
     expect run_command("lead --help").stdout.contains("\n{word}  ")
+  })
+}
+
+type Calls = List<Bool> where 1 <= it.size <= 8
+type Line = moves(Calls) | goal(Calls) | mistyped(Calls) | blank | back | hint | plan | show
+type Lines = List<Line> where it.size <= 15
+
+fn letters_of(are_twists: Calls) -> Text {
+  are_twists.map(is_twist => if is_twist { "T" } else { "R" }).join("")
+}
+
+fn Line.typed(self) -> Text {
+  match self {
+    :moves(calls) => letters_of(calls)
+    :goal(calls) => "goal {letters_of(calls)}"
+    :mistyped(calls) => "{letters_of(calls)}X"
+    :blank => " "
+    :back => "back"
+    :hint => "hint"
+    :plan => "plan"
+    :show => "show"
+  }
+}
+
+fn game_after(letters: Str) -> Game {
+  var game = Game {}
+  game.play(letters)
+  game
+}
+
+// A plain session, which keeps what was typed and plays it all again for each answer.
+type PlainSession { start: Text, lines: List<Text> = [], goal: Text = "" }
+
+fn PlainSession.letters(self) -> Text { @start + @lines.join("") }
+
+// route.tests checks this against a search.
+fn PlainSession.way(self) -> Text {
+  [from, goal] = [@letters(), @goal].map(
+    letters => Fraction.tied_by(notation.parse(letters).tying_moves())
+  ) else panic("there are two")
+  spelled_out(notation.format_moves(route.between(from, goal)))
+}
+
+fn PlainSession.status(self) -> Text {
+  game = game_after(@letters())
+  goal = game_after(@goal).fraction()
+  remaining = if game.fraction() == goal {
+    "That's the goal"
+  } else {
+    "{@way().size.with_noun("move", "moves")} to {goal}"
+  }
+
+  "Now {game.fraction()}: {game.people.join(", ")}. {remaining}.\n"
+}
+
+fn name_of(letter: Char) -> Str {
+  if letter == 'T' { "twist" } else { "rotate" }
+}
+
+fn row_of(step: Str, move: Str, game: Game) -> Text {
+  [a, b, c, d] = game.people else panic("there are four")
+  "{step.pad_start(4)}  {move.pad_end(8)}{a.pad_end(10)}{b.pad_end(11)}{c.pad_end(14)}{d.pad_end(13)}{game.fraction()}\n"
+}
+
+fn PlainSession.plan(self, steps: Int) -> Text {
+  way = @way()
+  goal = game_after(@goal).fraction()
+  described = if way == "" {
+    "no moves"
+  } else {
+    "{written_out(way)}  ({way.size.with_noun("move", "moves")})"
+  }
+
+  var game = game_after(@letters()), text = "To reach {goal}: {described}\n"
+  text += "Step  Move    Top left  Top right  Bottom right  Bottom left  Fraction\n"
+  text += row_of("now", "", game)
+  for at, letter in way.char_list() {
+    game.play("{letter}")
+    if at < steps { text += row_of("{at + 1}", name_of(letter), game) }
+  }
+
+  expect game.fraction() == goal
+  if way.size > steps {
+    text += "(use --steps to see more)\n" + row_of("end", "", game)
+  }
+
+  text
+}
+
+test "any session agrees with the plain one" (start: Calls, lines: Lines, steps: SmallCount)
+    with scenarios {
+  options = "--names a,b,c,d --steps {steps} --size 3"
+  with_tool(() => {
+    var session = PlainSession { start: letters_of(start) }, refused = List<Int>()
+    var output = session.status()
+    for at, line in lines {
+      match line {
+        :moves(calls) => session.lines.push(letters_of(calls))
+        :goal(calls) => session.goal = letters_of(calls)
+        :mistyped(_) => refused.push(at + 1)
+        :back => if session.lines.pop() is none { refused.push(at + 1) }
+        :blank => {}
+        :hint => output += "Next: {session.way().char_list().first().map(letter => name_of(letter)) else "nothing"}.\n"
+        :plan => output += session.plan(steps)
+        :show => output += run_command("show {session.letters()} {options}").stdout
+      }
+
+      if line is :moves(_) | :goal(_) | :back and not refused.has(at + 1) {
+        output += session.status()
+      }
+    }
+
+    input = lines.map(line => line.typed()).join("\n")
+    expect_session("lead {session.start} {options}", input, output.trim_suffix("\n"), refused)
+  })
+}
+
+test "show in a session ties a target as the show command does" with scenarios {
+  with_tool(() => {
+    shown = run_command("lead 3/2", input: "R\nshow").stdout.lines()[2..].join("\n")
+    expect "{shown}\n" == run_command("show 'T (TRT) T R'").stdout
+  })
+}
+
+test "any line is answered or refused, and the session goes on" (line: List<u8>) with scenarios {
+  if line.has('\n') { return }
+  with_tool(() => {
+    ran = run_command("lead", input: concat([each("", "goal "), line, "\nhint\n"]))
+    expect ran.stdout.contains("\nNext: ") or line.trim().equals_no_case_ascii("quit")
+    expect (ran.exit_code, ran.stderr.lines().size) is (0, 0) | (2, 1)
   })
 }
