@@ -32,3 +32,15 @@ expect_undone
 
 "$PROGRAM" show 1000000 --steps 1000000 > out
 tail -n 1 out | grep -q '^ *end .* 0$'
+
+# A session's plan between two such tangles, typed back in, reaches its goal.
+printf 'goal %s\nplan\n' "$(repeat T3R 20000)$(repeat T4R 20000)" > requests
+"$PROGRAM" lead "$long" --steps 0 < requests > out
+moves 'To reach [^:]*' >> requests
+"$PROGRAM" lead "$long" --steps 0 < requests > out
+tail -n 1 out | grep -q "That's the goal"
+
+# A long session can be taken back to its start.
+{ repeat 'T\n' 100000; repeat 'back\n' 100000; } | "$PROGRAM" lead > out
+test "$(wc -l < out)" = 200001
+test "$(tail -n 1 out)" = "$(head -n 1 out)"

@@ -24,4 +24,5 @@ for tangle in 0 T infinity "$(printf '1%0100000d' 0)"; do
   expect_loss_is_noticed show "$tangle" --steps 1
   expect_loss_is_noticed same "$tangle" "$tangle"
   expect_loss_is_noticed same "$tangle" TR
+  expect_loss_is_noticed lead "$tangle" < /dev/null
 done
