@@ -6,6 +6,7 @@ must only panic explicitly
 
 import big { Integer, Nat }
 import ./distance { descent, descent_by_bottom_twists, descent_by_twists, distance, no_shortcut }
+import ./figures { copies, descent_figures, figures_of }
 import ./fraction { Fraction }
 import ./model { Ratio, alike, played }
 import ./moves { Move, Run, repeated, spelled }
@@ -18,6 +19,8 @@ pub spec fn Target.ratio(self) -> Ratio { Ratio { top: @top.value(), bottom: @bo
 pub fn undoing_moves(fraction: Fraction) -> List<Run> {
   claim model.is_zero(played(fraction.ratio(), spelled(result)))
   claim spelled(result).size == distance(fraction.ratio())
+  claim figures_of(result) == figures.undoing(fraction.ratio())
+  claim every run in result { run.count.value() > 0 }
   claim terminates
   claim never panics except ["deep recursion"]
 
@@ -80,6 +83,8 @@ fn moves_to_zero(top: Integer, bottom: Integer) -> List<Run> {
   proved require top.value() != 0 or bottom.value() != 0
   claim model.is_zero(played(Ratio { top: top.value(), bottom: bottom.value() }, spelled(result)))
   claim spelled(result).size == distance(Ratio { top: top.value(), bottom: bottom.value() })
+  claim figures_of(result) == figures.undoing(Ratio { top: top.value(), bottom: bottom.value() })
+  claim every run in result { run.count.value() > 0 }
   claim terminates
   claim never panics except ["deep recursion"]
 
@@ -97,6 +102,8 @@ fn moves_to_zero(top: Integer, bottom: Integer) -> List<Run> {
     invariant alike(played(start, spelled(runs)), Ratio { top: -a.value(), bottom: b.value() })
     invariant b.value() > 0
     invariant spelled(runs).size + descent(a.value(), b.value()) == distance(start)
+    invariant figures_of(runs) + descent_figures(a.value(), b.value()) == figures.undoing(start)
+    invariant every each in runs { each.count.value() > 0 }
     decreases a.value() + b.value()
 
     spec before = Ratio { top: -a.value(), bottom: b.value() }
@@ -120,10 +127,18 @@ fn divide(edit a: Nat, edit b: Nat) -> Run {
   )
   claim descent((old a).value(), (old b).value())
     == repeated(result.figure, result.count.value()).size + descent(a.value(), b.value())
+  claim descent_figures((old a).value(), (old b).value())
+    == copies(result.figure, result.count.value()) + descent_figures(a.value(), b.value())
+  claim result.count.value() > 0
 
   if a.compare(b) >= 0 {
     division = a.div_rem(b) else panic("b is positive")
     proof descent_by_twists(division.remainder.value(), b.value(), division.quotient.value())
+    proof figures.descent_by_twists(
+      division.remainder.value(),
+      b.value(),
+      division.quotient.value(),
+    )
     a = division.remainder
     return Run { figure: :twist, count: division.quotient }
   }
@@ -133,5 +148,6 @@ fn divide(edit a: Nat, edit b: Nat) -> Run {
   division = b.checked_sub(one)?.div_rem(a) else panic("a and b are positive")
   b = division.remainder.add(one)
   proof descent_by_bottom_twists(a.value(), b.value(), division.quotient.value())
+  proof figures.descent_by_bottom_twists(a.value(), b.value(), division.quotient.value())
   Run { figure: :bottom_twist, count: division.quotient }
 }

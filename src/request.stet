@@ -24,7 +24,7 @@ Refusal is Shown {
 pub fn parse(line: Str) -> Request {
   text = unicode.trim(line)
   word = unicode.words(text).first() else return :nothing
-  if word.lower_ascii() == "goal" { return :goal(parse_goal(text[word.size..])) }
+  if word.lower_ascii() == "goal" { return :goal(parse_goal(text.trim_prefix(word))) }
   match text.lower_ascii() {
     "back" => :back
     "hint" => :hint
