@@ -94,7 +94,7 @@ pub proof fn leap_after(start: Ratio, runs: [Run], run: Run, reached: Ratio) {
 pub spec fn mirrored(ratio: Ratio) -> Ratio { Ratio { top: -ratio.top, bottom: ratio.bottom } }
 
 // Seen in a mirror, each move takes itself back.
-proof fn mirror_retraces(ratio: Ratio, moves: [Move]) {
+pub proof fn mirror_retraces(ratio: Ratio, moves: [Move]) {
   claim played(mirrored(played(ratio, moves)), moves.reversed()) == mirrored(ratio)
   decreases moves.size
 
@@ -148,6 +148,18 @@ pub proof fn leap_stays_reduced(ratio: Ratio, figure: Figure, count: Int) {
     }
 
     prove make_one(next, leaped(ratio, figure, count))
+  }
+}
+
+pub proof fn played_stays_reduced(ratio: Ratio, moves: [Move]) {
+  require is_reduced(ratio)
+  claim is_reduced(played(ratio, moves))
+  decreases moves.size
+
+  if moves.last() is some(last) {
+    earlier = moves[..moves.size - 1]
+    played_stays_reduced(ratio, earlier)
+    leap_stays_reduced(played(ratio, earlier), if last == :twist { :twist } else { :rotate }, 1)
   }
 }
 
