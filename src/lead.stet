@@ -4,7 +4,8 @@ must only panic explicitly
 import big { Nat }
 import io
 import system
-import ./moves { Run }
+import ./model { alike, played }
+import ./moves { Run, spelled }
 import ./report { Layout }
 import ./request { Refusal, Request }
 import ./session { Session }
@@ -13,6 +14,12 @@ type Ending = quit | lost_output
 
 // Leads a session from the tangle that `tying` makes, and returns the exit code.
 pub fn run(tying: [Run], layout: Layout) -> u8 {
+  // There's one session, and only a line that has been read in full can change its moves.
+  claim Session.new.calls.size == 1
+  claim before Session.new(start) { start == tying }
+  claim never uses Session.make except [answer]
+  claim never uses Session.back except [answer]
+
   var session = Session(tying), line_number = Nat.zero(), code: u8 = 0
   {
     print_status(session, layout)
@@ -34,6 +41,24 @@ pub fn run(tying: [Run], layout: Layout) -> u8 {
 }
 
 fn answer(edit session: Session, asked: Request, layout: Layout) {
+  // Only moves and `back` change what stands, and a `back` that's refused doesn't.
+  spec lines = (old session).lines()
+  claim session.lines() == match asked {
+    :moves(runs) => lines + [runs]
+    :back => lines[..max(lines.size - 1, 1)]
+    else => lines
+  }
+
+  claim if asked is :goal(tying) {
+    alike(session.goal.ratio(), played(model.untangled(), spelled(tying)))
+  } else {
+    session.goal == (old session).goal
+  }
+
+  claim before report.show(tying, given, _) {
+    spelled(tying) == (old session).made() and given == layout
+  }
+
   match asked {
     :nothing => {}
     :moves(runs) => {

@@ -57,15 +57,22 @@ fn Show.layout(self) -> report.Layout {
 fn run(command: Command) -> u8 {
   // The options reach the report as they were given.
   claim before report.show(_, layout) {
-    command is :show(_, show)
+    command is :show(_, show) | :lead(_, show)
       and layout.max_crossings == show.size
       and layout.max_steps == show.steps
       and layout.names == Names(show.names)
   }
 
-  // Each tangle that was typed reaches it too.
+  // Each tangle that was typed reaches it too. A session's own claims say what it passes on.
   claim before report.show(tying, _) {
-    command is :show(words, _) and tying == notation.parse(words.join(" ")).tying_moves()
+    command is :lead(_, _)
+      or (command is :show(words, _) and tying == notation.parse(words.join(" ")).tying_moves())
+  }
+
+  claim before lead.run(tying, layout) {
+    command is :lead(words, show)
+      and tying == notation.parse(words.join(" ")).tying_moves()
+      and layout == show.layout()
   }
 
   claim before report.compare(first_tying, second_tying) {
@@ -74,8 +81,13 @@ fn run(command: Command) -> u8 {
       and second_tying == notation.parse(second).tying_moves()
   }
 
-  // A command only fails if one of its tangles can't be read.
-  claim fails == (notation.parse failed _)
+  // A command only fails if one of its tangles can't be read. A session goes on after a bad line.
+  claim fails == (notation.parse failed _ and lead.run never called)
+
+  // `lead` leads a session, and exits with its code.
+  claim if succeeds and command is :lead(_, _) {
+    any lead.run(_, _) returned code { result == code }
+  }
 
   // `show` makes its report, and exits with 0.
   claim if succeeds and command is :show(_, _) { report.show.calls.size == 1 and result == 0 }

@@ -104,7 +104,7 @@ pub proof fn runs_reverse(runs: [Run]) {
   }
 }
 
-proof fn spelled_in_turn(first: [Run], second: [Run]) {
+pub proof fn spelled_in_turn(first: [Run], second: [Run]) {
   claim spelled(first + second) == spelled(first) + spelled(second)
 }
 

@@ -111,7 +111,7 @@ pub proof fn everyone_has_a_corner(singles: [Move], person: Person) {
   if singles.size > 0 { everyone_has_a_corner(singles[..singles.size - 1], person) }
 }
 
-proof fn walked_in_turn(places: Places, first: [Move], second: [Move]) {
+pub proof fn walked_in_turn(places: Places, first: [Move], second: [Move]) {
   claim walked(places, first + second) == walked(walked(places, first), second)
 }
 

@@ -4,22 +4,15 @@ import io
 import unicode
 import ./diagram
 import ./euclid
-import ./fraction { Fraction }
+import ./fraction { Fraction, written }
 import ./model { alike, played }
 import ./moves { Move, Run, spelled }
 import ./names { Names }
 import ./notation
 import ./places { Places, walked }
-import ./session { Session }
+import ./session { Session, is_reached_by }
 
 pub data Layout { names: Names, max_steps: Size, max_crossings: diagram.Limit }
-
-// True if that's the tangle that the moves make from untangled ropes, and where they leave
-// everyone.
-spec fn is_reached_by(singles: [Move], fraction: Fraction, standing: Places) -> Bool {
-  alike(fraction.ratio(), played(model.untangled(), singles))
-    and standing == walked(places.start, singles)
-}
 
 // Describes the tangle that `tying` makes from untangled ropes, and how to undo it.
 pub fn show<E>(tying: [Run], layout: Layout, print: fn(Str) fails E) {
@@ -51,8 +44,24 @@ pub fn show<E>(tying: [Run], layout: Layout, print: fn(Str) fails E) {
   print_steps(fraction, standing, undoing, layout, print)
 }
 
+// How a status ends.
+spec fn written_distance(count: Int, goal: model.Ratio) -> [u8] {
+  if count == 0 { return ". That's the goal.".bytes }
+  ". ".bytes
+    + signed_decimal(count)
+    + (if count == 1 { " move to " } else { " moves to " }).bytes
+    + written(goal)
+    + ".".bytes
+}
+
 // Returns the line that says where a session stands, and how far that is from its goal.
 pub fn status(session: Session, names: Names) -> Text {
+  claim result.bytes.starts_with(
+    "Now ".bytes + written(session.now().fraction.ratio()) + ": ".bytes
+  )
+  claim before Names.clockwise(_, standing) { standing == walked(places.start, session.made()) }
+  claim result.bytes.ends_with(written_distance(spelled(session.plan()).size, session.goal.ratio()))
+
   now = session.now()
   count = moves.count_moves(session.plan())
   remaining = match count.to_u64() {
@@ -65,11 +74,26 @@ pub fn status(session: Session, names: Names) -> Text {
 }
 
 pub fn hint(session: Session) -> Text {
+  claim result == match spelled(session.plan()).first() {
+    some(:twist) => "Next: twist."
+    some(:rotate) => "Next: rotate."
+    none => "Next: nothing."
+  }
+
   "Next: {moves.first_moves(session.plan(), 1).first()?.name else "nothing"}."
 }
 
 // Describes the shortest way from where a session stands to its goal.
 pub fn plan<E>(session: Session, layout: Layout, print: fn(Str) fails E) {
+  claim if succeeds {
+    describe_moves.calls.size == 1 and print_steps.calls.size == 1
+  }
+
+  claim before describe_moves(described) { described == session.plan() }
+  claim before print_steps(from, holders, listed, given, _) {
+    is_reached_by(session.made(), from, holders) and listed == session.plan() and given == layout
+  }
+
   now = session.now()
   way = session.plan()
   print("To reach {session.goal}: {describe_moves(way)}")
