@@ -103,7 +103,6 @@ fn moves_to_zero(top: Integer, bottom: Integer) -> List<Run> {
     invariant b.value() > 0
     invariant spelled(runs).size + descent(a.value(), b.value()) == distance(start)
     invariant figures_of(runs) + descent_figures(a.value(), b.value()) == figures.undoing(start)
-    invariant every each in runs { each.count.value() > 0 }
     decreases a.value() + b.value()
 
     spec before = Ratio { top: -a.value(), bottom: b.value() }

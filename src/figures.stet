@@ -58,10 +58,7 @@ pub proof fn descent_by_twists(a: Int, b: Int, count: Int) {
   claim descent_figures(a + count * b, b) == copies(:twist, count) + descent_figures(a, b)
   decreases count
 
-  if count > 0 {
-    descent_by_twists(a, b, count - 1)
-    copies_add_up(:twist, 1, count - 1)
-  }
+  if count > 0 { descent_by_twists(a, b, count - 1) }
 }
 
 pub proof fn descent_by_bottom_twists(a: Int, b: Int, count: Int) {
@@ -69,10 +66,7 @@ pub proof fn descent_by_bottom_twists(a: Int, b: Int, count: Int) {
   claim descent_figures(a, b + count * a) == copies(:bottom_twist, count) + descent_figures(a, b)
   decreases count
 
-  if count > 0 {
-    descent_by_bottom_twists(a, b, count - 1)
-    copies_add_up(:bottom_twist, 1, count - 1)
-  }
+  if count > 0 { descent_by_bottom_twists(a, b, count - 1) }
 }
 
 pub proof fn copies_add_up(figure: Figure, first: Int, second: Int) {
@@ -93,7 +87,6 @@ pub proof fn moves_reverse(figures: [Figure]) {
 
   if figures.last() is some(last) {
     moves_reverse(but_last(figures))
-    prove figures.reversed() == [last] + but_last(figures).reversed()
     moves_in_turn([last], but_last(figures).reversed())
   }
 }
@@ -120,9 +113,5 @@ pub proof fn last_figure_leaps(ratio: Ratio, figures: [Figure]) {
   claim if figures.last() is some(last) {
     played(ratio, moves_of(figures))
       == model.leaped(played(ratio, moves_of(but_last(figures))), last, 1)
-  }
-
-  if figures.last() is some(last) {
-    model.played_in_turn(ratio, moves_of(but_last(figures)), last.moves())
   }
 }

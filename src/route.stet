@@ -68,9 +68,10 @@ fn drop_retraced(edit out: List<Run>, edit back: List<Run>) {
   }
 
   while out.last() is some(leaving) and back.last() is some(arriving) {
-    invariant has_no_empty_run(out) and has_no_empty_run(back)
+    // Cancelling doesn't change the way that the two stand for.
     invariant turned(figures_of(out), figures_of(back))
       == turned(figures_of(old out), figures_of(old back))
+    invariant has_no_empty_run(out) and has_no_empty_run(back)
     decreases figures_of(out).size
 
     if not are_opposite(leaving.figure, arriving.figure) { return }
@@ -127,7 +128,6 @@ fn drop_last(edit runs: List<Run>, count: Nat) {
 
   last = runs.pop() else panic("there's a run to shorten")
   rest = last.count.checked_sub(count) else panic("the run is long enough")
-  proof figures.copies_add_up(last.figure, rest.value(), count.value())
   if not rest.is_zero() { runs.push(Run { ..last, count: rest }) }
 }
 
@@ -138,7 +138,6 @@ fn add_reversed(edit runs: List<Run>, more: [Run]) {
     invariant figures_of(runs) + figures_of(more[..at]).reversed()
       == figures_of(old runs) + figures_of(more).reversed()
 
-    prove copies(run.figure, run.count.value()).reversed() == copies(run.figure, run.count.value())
     add(edit runs, run)
   }
 }
@@ -148,7 +147,6 @@ fn add(edit runs: List<Run>, run: Run) {
   claim figures_of(runs) == figures_of(old runs) + copies(run.figure, run.count.value())
 
   if edit runs.last() is some(last) and last.figure == run.figure {
-    proof figures.copies_add_up(run.figure, last.count.value(), run.count.value())
     last.count = last.count.add(run.count)
   } else {
     runs.push(run)

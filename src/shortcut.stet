@@ -70,10 +70,7 @@ pub proof fn way_arrives(from: Ratio, goal: Ratio) {
   out = undoing(from)
   back = undoing(mirrored(goal))
   model.mirror_stays_reduced(goal)
-  zero_is_untangled(from, moves_of(out))
   zero_is_untangled(mirrored(goal), moves_of(back))
-  last_figure_leaps(from, out)
-  last_figure_leaps(mirrored(goal), back)
   if out.last() == some(Figure.twist) and back.last() == some(Figure.twist) {
     turned_arrives(from, goal, but_last(out), but_last(back))
   } else {
@@ -105,10 +102,7 @@ proof fn turned_arrives(from: Ratio, goal: Ratio, out: [Figure], back: [Figure])
       last_figure_leaps(from, but_last(out) + [middle])
       halves_meet(from, goal, but_last(out) + [middle], but_last(back))
     }
-    else => {
-      last_figure_leaps(from, out + [Figure.rotate])
-      halves_meet(from, goal, out + [Figure.rotate], back)
-    }
+    else => halves_meet(from, goal, out + [Figure.rotate], back)
   }
 }
 
@@ -265,7 +259,6 @@ proof fn move_at_zero(back: [Figure]) {
   claim gains_one_at_most([Figure.twist], [], back)
   claim gains_one_at_most([], [Figure.rotate, Figure.twist], back)
 
-  joined_length([], back)
   joined_length([Figure.rotate], back)
   joined_length([Figure.twist], back)
   joined_length([Figure.rotate, Figure.twist], back)
