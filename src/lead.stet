@@ -14,11 +14,12 @@ type Ending = quit | lost_output
 
 // Leads a session from the tangle that `tying` makes, and returns the exit code.
 pub fn run(tying: [Run], layout: Layout) -> u8 {
-  // There's one session, and only a line that has been read in full can change its moves.
+  // There's one session, and only a line that has been read in full can change it.
   claim Session.new.calls.size == 1
   claim before Session.new(start) { start == tying }
   claim never uses Session.make except [answer]
   claim never uses Session.back except [answer]
+  claim never uses Session.aim_at except [answer]
 
   var session = Session(tying), line_number = Nat.zero(), code: u8 = 0
   {
