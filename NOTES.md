@@ -1,12 +1,15 @@
 # Notes
 
 ## Open questions
-None.
+- Is it all right that `--home` sometimes twists? Its ticket only speaks of rotations, but the one
+  from the bottom left, or the three from the top right, would leave the ropes at infinity and break
+  rule 2. So it adds the fewest moves that also end at zero: `TRT` and `R2 TRT`.
 
 ## Rules that must always hold
 1. The fraction is exact, however long we play: a twist adds one, and a rotation takes the negative
    reciprocal.
-2. The undoing moves bring our ropes to exactly zero, by twists and rotations alone.
+2. The undoing moves bring our ropes to exactly zero, by twists and rotations alone. That includes
+   the extra moves of `--home`.
 3. The moves for a target fraction tie exactly that fraction.
 4. Two tangles are called the same when their reduced fractions match, and only then.
 5. Infinity is a tangle like any other, and never causes a failure.
@@ -16,6 +19,10 @@ None.
    alone, and no shorter sequence does. The hint and the status's count agree with it.
 9. The fraction and places that a session shows are those of its start followed by the moves that
    still stand. A refused or forgotten line leaves no trace in them.
+10. With `--home`, the last row of `show`'s table has the first person at the top left, and no fewer
+    extra moves would put them there with the ropes at zero.
+11. `--home` only adds to the end of `show`'s undoing moves. Without it nothing is added, and it never
+    changes a status, a hint or a plan.
 
 ## Other rules
 - The diagram has the needless crossings shaken out, so equal fractions have the same shape.
@@ -24,7 +31,8 @@ None.
   other, which `back` can forget.
 - For a target fraction, people stand where its "To tie" moves leave them.
 - Only the fraction decides whether tangles are the same, and not who stands where. Undoing a tangle
-  needn't put people back where they started.
+  needn't put people back where they started, and `--home` only brings back the first.
+- From the top right, `R T R3` would be as short as `R2 TRT`. `--home` always gives `R2 TRT`.
 - A count comes straight after its move, and `(TRT)` is the only group that can have one.
 - `show` and `lead` join their arguments with spaces. Each of `same`'s two tangles has to be one
   argument.
