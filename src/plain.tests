@@ -110,3 +110,19 @@ pub fn shortest_ways(from: Value, depth: Int) -> Map<Text, Text> {
 
   ways
 }
+
+// Tries every sequence from untangled ropes, shorter ones first. Returns all the shortest that end
+// at zero with "a" at the top left.
+pub fn shortest_ways_home(people: [Text]) -> List<Text> {
+  var ways: List<Text> = [""]
+  loop {
+    found = ways.filter(letters => {
+      var game = Game { people }
+      game.play(letters)
+      game.people[0] == "a" and game.fraction() == "0"
+    })
+
+    if not found.is_empty() { return found }
+    ways = ways.flat_map(letters => [letters + "T", letters + "R"])
+  }
+}

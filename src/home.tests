@@ -1,0 +1,21 @@
+import ./notation
+import ./plain { Game, spelled_out }
+
+fn extra_after(letters: Str) -> Text {
+  notation.format_moves(extra_moves(places.start.after(notation.parse(letters).tying_moves())))
+}
+
+test "each corner has its own way home" {
+  expect extra_after("") == ""
+  expect extra_after("R") == "R2 TRT"
+  expect extra_after("RR") == "R2"
+  expect extra_after("RRR") == "TRT"
+}
+
+// The moves in `mixing` put the four in each of their 24 orders.
+test "the way home ends at zero, and no search finds a shorter one" {
+  mixing = each("", "T", "RT", "RRT", "RRRT", "TRRT") + "R".repeat(each(0..4))
+  var mixed = Game {}
+  mixed.play(mixing)
+  expect plain.shortest_ways_home(mixed.people).has(spelled_out(extra_after(mixing)))
+}
