@@ -38,6 +38,7 @@ data Show {
   names: Roll = usual_names,  // who starts where, clockwise from the top left
   steps: StepLimit = 40,      // list up to N undoing moves one by one
   size: diagram.Limit = 10,   // draw up to N crossings across, and N down
+  home: Bool,                 // end show's undoing with the first person back at the top left
 }
 
 const usual_names: Roll = "Ann,Ben,Cat,Dan"
@@ -51,7 +52,12 @@ Show is cli.Cli {
 }
 
 fn Show.layout(self) -> report.Layout {
-  report.Layout { names: Names(@names), max_steps: @steps, max_crossings: @size }
+  report.Layout {
+    names: Names(@names),
+    max_steps: @steps,
+    max_crossings: @size,
+    ends_at_home: @home,
+  }
 }
 
 fn run(command: Command) -> u8 {

@@ -5,6 +5,7 @@ import unicode
 import ./diagram
 import ./euclid
 import ./fraction { Fraction, written }
+import ./home
 import ./model { alike, played }
 import ./moves { Move, Run, spelled }
 import ./names { Names }
@@ -12,7 +13,7 @@ import ./notation
 import ./places { Places, walked }
 import ./session { Session, is_reached_by }
 
-pub data Layout { names: Names, max_steps: Size, max_crossings: diagram.Limit }
+pub data Layout { names: Names, max_steps: Size, max_crossings: diagram.Limit, ends_at_home: Bool }
 
 // Describes the tangle that `tying` makes from untangled ropes, and how to undo it.
 pub fn show<E>(tying: [Run], layout: Layout, print: fn(Str) fails E) {
@@ -30,13 +31,15 @@ pub fn show<E>(tying: [Run], layout: Layout, print: fn(Str) fails E) {
   }
 
   fraction = Fraction.tied_by(tying)
-  undoing = euclid.undoing_moves(fraction)
+  standing = places.start.after(tying)
+  var undoing = euclid.undoing_moves(fraction)
+  if layout.ends_at_home { undoing.append(home.extra_moves(standing.after(undoing))) }
+
   print("Fraction: {fraction}")
   print("To tie:   {describe_moves(tying)}")
   print("To undo:  {describe_moves(undoing)}")
   print("")
 
-  standing = places.start.after(tying)
   proof places.nobody_changes_ropes(spelled(tying))
   for line in diagram.draw(fraction, standing, layout.names, layout.max_crossings) { print(line) }
 
