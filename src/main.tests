@@ -571,3 +571,34 @@ test "--home is in the help, takes no value, and isn't for same" with scenarios 
     expect ran.exit_code == 2 and ran.stdout == "" and ran.stderr.contains("--home")
   })
 }
+
+// The answer without --home is checked above, so this checks what the option changes in it.
+test "--home only adds a shortest way home, and its rows" (words: CountedWords, steps: Count)
+    with scenarios {
+  limit = each(steps, 1000)
+  command = "show '{typed(words)}' --names a,b,c,d --steps {limit}"
+  with_tool(() => {
+    usual = run_command(command).stdout.lines().map(line => "{line}")
+    ran = run_command("{command} --home")
+    expect ran.exit_code == 0 and ran.stderr == ""
+    lines = ran.stdout.lines().map(line => "{line}")
+    heading = usual.find_where(line => line.starts_with("Step")) else panic("there's no table")
+    expect lines[..2] == usual[..2] and lines[3..heading + 1] == usual[3..heading + 1]
+
+    var tied = Game {}
+    tied.play(spelled_out(typed(words)))
+    undoing = moves_on(usual[2], "To undo:  ")
+    var undone = copy tied
+    undone.play(undoing)
+    whole = moves_on(lines[2], "To undo:  ")
+    expect plain.shortest_ways_home(undone.people).any(extra => whole == undoing + extra)
+
+    // The usual moves are written as they were, with a space after them.
+    if undoing != "" {
+      expect lines[2].starts_with(usual[2].cut_text("  (").0 + " ")
+    }
+
+    rows = lines[heading + 1..].map(line => line.words().list().join(" "))
+    expect rows == rows_for(tied, whole, limit)
+  })
+}

@@ -30,6 +30,13 @@ test "$code" = 1
 "$PROGRAM" show "$(repeat 9 130000)/7" > out
 expect_undone
 
+# With --home they're still undone, and the first person ends at the top left.
+for tangle in "$long" "$(repeat 9 130000)/7"; do
+  "$PROGRAM" show "$tangle" --home > out
+  expect_undone
+  tail -n 1 out | grep -q '^ end  *Ann .* 0$'
+done
+
 "$PROGRAM" show 1000000 --steps 1000000 > out
 tail -n 1 out | grep -q '^ *end .* 0$'
 
