@@ -67,6 +67,7 @@ fn run(command: Command) -> u8 {
       and layout.max_crossings == show.size
       and layout.max_steps == show.steps
       and layout.names == Names(show.names)
+      and layout.ends_at_home == show.home
   }
 
   // Each tangle that was typed reaches it too. A session's own claims say what it passes on.

@@ -30,10 +30,33 @@ pub fn show<E>(tying: [Run], layout: Layout, print: fn(Str) fails E) {
       and given == layout
   }
 
+  // With --home, the table ends with the first person at the top left.
+  claim before print_steps(_, holders, listed, _, _) {
+    if layout.ends_at_home { home.is_home(walked(holders, spelled(listed))) }
+  }
+
+  // The usual moves come first, and only --home adds any.
+  claim before print_steps(from, holders, listed, _, _) {
+    usual = euclid.undoing_moves(from)
+    if layout.ends_at_home {
+      listed == usual + home.extra_moves(walked(holders, spelled(usual)))
+    } else {
+      listed == usual
+    }
+  }
+
   fraction = Fraction.tied_by(tying)
   standing = places.start.after(tying)
   var undoing = euclid.undoing_moves(fraction)
-  if layout.ends_at_home { undoing.append(home.extra_moves(standing.after(undoing))) }
+  if layout.ends_at_home {
+    extra = home.extra_moves(standing.after(undoing))
+    proof moves.spelled_in_turn(undoing, extra)
+    proof model.played_in_turn(fraction.ratio(), spelled(undoing), spelled(extra))
+    proof places.walked_in_turn(standing, spelled(undoing), spelled(extra))
+    proof places.walked_in_turn(places.start, spelled(tying), spelled(undoing))
+    proof places.everyone_has_a_corner(spelled(tying) + spelled(undoing), 0)
+    undoing.append(extra)
+  }
 
   print("Fraction: {fraction}")
   print("To tie:   {describe_moves(tying)}")
