@@ -132,7 +132,7 @@ fn draw_core(shape: Shape, rope: Rope) -> Drawing {
   claim result.tangle == shape.core.ratio() and result.top_left == rope
 
   core = shape.core
-  proof model.some_part_is_odd(core.ratio())
+  proof model.some_part_is_odd(core.ratio())  // So there are only three cases.
   (top_is_odd, bottom_is_odd) = (core.top.magnitude.is_odd(), core.bottom.magnitude.is_odd())
   (width, height) = if shape.crossings.is_empty() {
     (4, 2)
