@@ -1,9 +1,7 @@
 # Notes
 
 ## Open questions
-- Is it all right that `--home` sometimes twists? Its ticket only speaks of rotations, but the one
-  from the bottom left, or the three from the top right, would leave the ropes at infinity and break
-  rule 2. So it adds the fewest moves that also end at zero: `TRT` and `R2 TRT`.
+None.
 
 ## Rules that must always hold
 1. The fraction is exact, however long we play: a twist adds one, and a rotation takes the negative
