@@ -384,6 +384,24 @@ test "a name that can't be seen, or can't be told from another, is refused" with
   })
 }
 
+test "a pasted name loses its direction marks" with scenarios {
+  with_tool(() => {
+    names = "\u{202a}Ann\u{202c},Ben \u{200e},C\u{200f}at,\u{2068}Dan\u{2069}"
+    expect run_command("lead --names '{names}'", input: "T\n") == CommandResult {
+      stdout: "Now 0: Ann, Ben, Cat, Dan. That's the goal.\nNow 1: Ann, Cat, Ben, Dan. 2 moves to 0.\n",
+    }
+  })
+}
+
+fn expect_names_refused(names: Str) {
+  ran = run_command("show T --names '{names}'")
+  expect ran.exit_code == 2 and ran.stdout == "" and ran.stderr.contains("--names")
+}
+
+test "a direction mark doesn't make a second Ben" with scenarios {
+  with_tool(() => expect_names_refused("Ann,Ben\u{200e},Ben,Dan"))
+}
+
 fn expect_output(arguments: Str, lines: Str) {
   expect run_command(arguments) == CommandResult { stdout: "{lines}\n" }
 }
