@@ -42,3 +42,28 @@ test "a roll is accepted just when its names can be seen and told apart" (
     }
   }
 }
+
+const direction_marks =
+  "\u{61c}\u{200e}\u{200f}\u{202a}\u{202b}\u{202c}\u{202d}\u{202e}\u{2066}\u{2067}\u{2068}\u{2069}"
+
+// Returns the names as they're printed, or none if they're refused.
+fn printed(typed: Str) -> List<Text>? { Names(try Roll.of(typed)).by_person }
+
+test "direction marks make no difference, wherever they are in a roll" {
+  for spelling in lookalikes.flat_map(spellings => spellings) {
+    typed = " {spelling} ,Jo Ann,Zoe,\u{5d3}\u{5df}"
+    for mark in direction_marks.chars {
+      expect printed(typed.char_list().map(letter => "{mark}{letter}{mark}").join(""))
+        == printed(typed)
+    }
+  }
+}
+
+test "any other character is printed as it's typed, unless it's a control character" {
+  for code in 0..0x3000 {
+    letter = Char.of(u32(code)) else panic("the surrogates come later")
+    if letter == ',' or direction_marks.contains("{letter}") { continue }
+    is_control = code is 0..=0x1f | 0x7f..=0x9f | 0x2028 | 0x2029
+    expect Names("x{letter}y,b,c,d").of(0).contains(if is_control { "x�y" } else { "x{letter}y" })
+  }
+}
