@@ -38,7 +38,9 @@ None.
   "To reach" line, which always has every move.
 - The four names have to be visible, and to differ by more than invisible characters, the spaces
   between their words or how an accent was typed. A difference of case or alphabet is enough.
-- Spaces around a name are dropped, and a control character in one is printed as `�`.
+- Direction marks (U+061C, U+200E, U+200F, U+202A–202E and U+2066–2069) are dropped from a name before
+  anything else. Then the spaces around it are dropped, and any other control character is printed as
+  `�`.
 - In a session, `goal` needs a space before its tangle, and the other words stand alone on their
   lines. Nothing after `quit` is answered or refused.
 - A session's output counts as lost when its reader has gone, too, so `lead | head -1` ends with 101.

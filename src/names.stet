@@ -7,7 +7,12 @@ import ./places { Person, Places }
 pub type Roll = Text where is_roll(it), "has to be four different names, with commas between them"
 
 fn split_names(typed: Str) -> List<Text> {
-  typed.split(',').map(name => printf.replace_control_chars(unicode.trim(name)))
+  unmarked = unicode.split_where(typed, is_direction_mark).join("")
+  unmarked.split(',').map(name => printf.replace_control_chars(unicode.trim(name)))
+}
+
+fn is_direction_mark(letter: Char) -> Bool {
+  letter is '\u{61c}' | '\u{200e}' | '\u{200f}' | '\u{202a}'..='\u{202e}' | '\u{2066}'..='\u{2069}'
 }
 
 fn is_roll(typed: Str) -> Bool {
