@@ -402,6 +402,23 @@ test "a direction mark doesn't make a second Ben" with scenarios {
   with_tool(() => expect_names_refused("Ann,Ben\u{200e},Ben,Dan"))
 }
 
+test "a blank braille cell isn't a name, and doesn't make a second Ann" with scenarios {
+  with_tool(() => expect_names_refused(each("\u{2800},Ben,Cat,Dan", "Ann,Ann\u{2800},Cat,Dan")))
+}
+
+test "a blank braille cell is only printed between words" with scenarios {
+  with_tool(() => {
+    expect run_command("lead --names '\u{2800}Ann\u{2800},Jo\u{2800}Ann,⠃⠑⠝,Dan'", input: "R\n")
+      == CommandResult {
+        stdout: """
+          Now 0: Ann, Jo\u{2800}Ann, ⠃⠑⠝, Dan. That's the goal.
+          Now infinity: Dan, Ann, Jo\u{2800}Ann, ⠃⠑⠝. 1 move to 0.
+
+          """,
+      }
+  })
+}
+
 fn expect_output(arguments: Str, lines: Str) {
   expect run_command(arguments) == CommandResult { stdout: "{lines}\n" }
 }
