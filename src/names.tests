@@ -1,7 +1,7 @@
 // Each row is one name to the eye, and has some ways to type it.
 const lookalikes: List<List<Text>> = [
-  ["", " ", "\u{a0}", "\u{200b} \u{200b}", "\u{301}"],
-  ["Jo Ann", "Jo\u{a0}Ann", "Jo\u{2009}Ann", "Jo A\u{ad}nn"],
+  ["", " ", "\u{a0}", "\u{200b} \u{200b}", "\u{301}", "\u{2800}", "\u{2800}\u{200b} \u{2800}"],
+  ["Jo Ann", "Jo\u{a0}Ann", "Jo\u{2009}Ann", "Jo A\u{ad}nn", "Jo\u{2800}Ann", "Jo \u{2800}Ann"],
   ["Zo\u{eb}", "Zoe\u{308}", "Zoe\u{34f}\u{308}"],
   ["민", "\u{1106}\u{1175}\u{11ab}"],
   ["JoAnn", "Jo\u{200b}Ann"],
@@ -18,6 +18,7 @@ table Padding      | text: Str {
   byte_order_mark  | "\u{feff}"
   selector         | "\u{fe0f}"
   filler           | "\u{3164}"
+  blank_cell       | "\u{2800}"
 }
 
 type Corner = Int where 0 <= it <= 3
@@ -60,10 +61,30 @@ test "direction marks make no difference, wherever they are in a roll" {
 }
 
 test "any other character is printed as it's typed, unless it's a control character" {
-  for code in 0..0x3000 {
-    letter = Char.of(u32(code)) else panic("the surrogates come later")
+  for letter in letters_in(0, 0x2fff) {
     if letter == ',' or direction_marks.contains("{letter}") { continue }
-    is_control = code is 0..=0x1f | 0x7f..=0x9f | 0x2028 | 0x2029
+    is_control = Int(letter) is 0..=0x1f | 0x7f..=0x9f | 0x2028 | 0x2029
     expect Names("x{letter}y,b,c,d").of(0).contains(if is_control { "x�y" } else { "x{letter}y" })
+  }
+}
+
+fn letters_in(first: u32, last: u32) -> List<Char> {
+  var letters = List<Char>()
+  for code in first..=last { letters.push(Char.of(code) else continue) }
+  letters
+}
+
+test "every blank is dropped at a name's ends, kept between its words, and judged as a space" {
+  spaces = letters_in(0, 0xffff).filter(letter => unicode.category(letter).label == "Zs")
+  for blank in spaces + ['\u{2800}'] {
+    expect printed("{blank} {blank}Jo{blank}Ann{blank} {blank},b,c,d")
+      == ["Jo{blank}Ann", "b", "c", "d"]
+    expect printed("{blank},b,c,d") is none and printed("Jo{blank}Ann,Jo Ann,c,d") is none
+  }
+}
+
+test "a braille cell with dots is a letter like any other" {
+  for cell in letters_in(0x2801, 0x28ff) {
+    expect printed("{cell},Ann{cell},Ann,d") == ["{cell}", "Ann{cell}", "Ann", "d"]
   }
 }
