@@ -21,6 +21,7 @@ None.
     extra moves would put them there with the ropes at zero.
 11. `--home` only adds to the end of `show`'s undoing moves. Without it nothing is added, and it never
     changes a status, a hint or a plan.
+12. The four names can always be seen and told apart.
 
 ## Other rules
 - The diagram has the needless crossings shaken out, so equal fractions have the same shape.
@@ -36,11 +37,13 @@ None.
   argument.
 - `--steps` goes up to 1,000,000 and `--size` up to 500. Neither shortens the "To undo" or the
   "To reach" line, which always has every move.
-- The four names have to be visible, and to differ by more than invisible characters, the spaces
-  between their words or how an accent was typed. A difference of case or alphabet is enough.
+- Names have to differ by more than invisible characters, the spaces between their words or how an
+  accent was typed. A difference of case or alphabet is enough.
 - Direction marks (U+061C, U+200E, U+200F, U+202A–202E and U+2066–2069) are dropped from a name before
   anything else. Then the spaces around it are dropped, and any other control character is printed as
   `�`.
+- In a name, a blank braille cell (U+2800) is a space. So with one between its words, `Jo Ann` is the
+  same name as with a space, and still differs from `JoAnn`.
 - In a session, `goal` needs a space before its tangle, and the other words stand alone on their
   lines. Nothing after `quit` is answered or refused.
 - A session's output counts as lost when its reader has gone, too, so `lead | head -1` ends with 101.

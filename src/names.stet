@@ -8,12 +8,15 @@ pub type Roll = Text where is_roll(it), "has to be four different names, with co
 
 fn split_names(typed: Str) -> List<Text> {
   unmarked = unicode.split_where(typed, is_direction_mark).join("")
-  unmarked.split(',').map(name => printf.replace_control_chars(unicode.trim(name)))
+  unmarked.split(',').map(name => printf.replace_control_chars(unicode.trim_where(name, is_blank)))
 }
 
 fn is_direction_mark(letter: Char) -> Bool {
   letter is '\u{61c}' | '\u{200e}' | '\u{200f}' | '\u{202a}'..='\u{202e}' | '\u{2066}'..='\u{2069}'
 }
+
+// Unicode calls the blank braille cell a symbol, but it looks like a space.
+fn is_blank(letter: Char) -> Bool { letter.is_space() or letter == '\u{2800}' }
 
 fn is_roll(typed: Str) -> Bool {
   looks = split_names(typed).map(name => look_of(name))
@@ -23,7 +26,8 @@ fn is_roll(typed: Str) -> Bool {
 // What a reader sees of a name. Unlike `unicode.name_key`, it keeps A apart from a.
 fn look_of(name: Str) -> Text {
   visible = unicode.split_where(name, unicode.is_default_ignorable).join("")
-  unicode.nfc(unicode.words(visible).join(" "))
+  words = unicode.split_where(visible, is_blank).filter(word => not word.is_empty())
+  unicode.nfc(words.join(" "))
 }
 
 pub type Names { by_person: List<Text> } where by_person.size == 4
