@@ -267,6 +267,27 @@ test "show and plan follow the options, and show ignores the goal" with scenario
   })
 }
 
+test "only right-to-left names get marks, and a printed one can be typed back in" with scenarios {
+  typed_ali = "\u{639}\u{644}\u{64a}"
+  ali = "\u{200e}{typed_ali}\u{200e}"
+  maryam = "\u{200e}\u{645}\u{631}\u{64a}\u{645}\u{200e}"
+  with_tool(() => {
+    expect_session(
+      "lead 3/2 --names Ann,{typed_ali},{maryam},Dan",
+      input: "R\ngoal 1/3\nplan\n",
+      output: """
+        Now 3/2: Dan, Ann, {ali}, {maryam}. 6 moves to 0.
+        Now -2/3: {maryam}, Dan, Ann, {ali}. 5 moves to 0.
+        Now -2/3: {maryam}, Dan, Ann, {ali}. 1 move to 1/3.
+        To reach 1/3: T  (1 move)
+        Step  Move    Top left  Top right  Bottom right  Bottom left  Fraction
+         now          {maryam}      Dan        Ann           {ali}          -2/3
+           1  twist   {maryam}      Ann        Dan           {ali}          1/3
+        """,
+    )
+  })
+}
+
 test "--home changes show, and not a status, a plan or a hint" with scenarios {
   with_tool(() => {
     expect_session("lead --home", input: "T\nplan\nshow\nRT\nhint\n", output: """

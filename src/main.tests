@@ -423,6 +423,44 @@ fn expect_output(arguments: Str, lines: Str) {
   expect run_command(arguments) == CommandResult { stdout: "{lines}\n" }
 }
 
+test "right-to-left names are printed between marks, which take no columns" with scenarios {
+  typed = [
+    "\u{5d3}\u{5df}",
+    "\u{5e8}\u{5d5}\u{5ea}",
+    "\u{5d0}\u{5d1}\u{5d9}",
+    "\u{5de}\u{5d9}\u{5db}\u{5dc}",
+  ]
+  [dan, ruth, avi, michal] =
+    typed.map(name => "\u{200e}{name}\u{200e}") else panic("there are four")
+  with_tool(() => {
+    expect_output(
+      "show 3/2 --names {typed.join(",")}",
+      """
+        Fraction: 3/2
+        To tie:   T TRT T  (5 moves)
+        To undo:  R TRT TT  (6 moves)
+
+        {michal} ══╗   ╭───╮ ╭── {dan}
+               ║ ╭─╯   │ │
+               ╚═│═╗   │ │
+               ╭─╯ ║ ╭───╯
+               │ ╔═╝ │ │
+               ╰─║─╮ │ │
+         {avi} ════╝ ╰─╯ ╰──── {ruth}
+
+        Step  Move    Top left  Top right  Bottom right  Bottom left  Fraction
+         now          {michal}      {dan}         {ruth}           {avi}          3/2
+           1  rotate  {avi}       {michal}       {dan}            {ruth}          -2/3
+           2  twist   {avi}       {dan}         {michal}          {ruth}          1/3
+           3  rotate  {ruth}       {avi}        {dan}            {michal}         -3
+           4  twist   {ruth}       {dan}         {avi}           {michal}         -2
+           5  twist   {ruth}       {avi}        {dan}            {michal}         -1
+           6  twist   {ruth}       {dan}         {avi}           {michal}         0
+        """,
+    )
+  })
+}
+
 test "--home goes on until the first person is at the top left" with scenarios {
   with_tool(() => {
     expect_output(
