@@ -88,3 +88,20 @@ test "a braille cell with dots is a letter like any other" {
     expect printed("{cell},Ann{cell},Ann,d") == ["{cell}", "Ann{cell}", "Ann", "d"]
   }
 }
+
+const right_to_left_blocks = [
+  (0x590, 0x8ff),
+  (0xfb1d, 0xfdff),
+  (0xfe70, 0xfefc),
+  (0x10800, 0x10fff),
+  (0x1e800, 0x1efff),
+]
+
+test "one right-to-left character puts a name between marks, and no other does" {
+  for letter in letters_in(0x80, 0x1ffff) {
+    if letter.is_unsafe_to_print() { continue }
+    is_marked = right_to_left_blocks.any(((first, last)) => first <= Int(letter) <= last)
+    mark = if is_marked { "\u{200e}" } else { "" }
+    expect printed("x{letter}y,b,c,d") == ["{mark}x{letter}y{mark}", "b", "c", "d"]
+  }
+}
