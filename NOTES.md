@@ -22,6 +22,8 @@ None.
 11. `--home` only adds to the end of `show`'s undoing moves. Without it nothing is added, and it never
     changes a status, a hint or a plan.
 12. The four names can always be seen and told apart.
+13. No name moves another name, a rope or a number out of its place, where the terminal follows
+    Unicode's rules for direction.
 
 ## Other rules
 - The diagram has the needless crossings shaken out, so equal fractions have the same shape.
@@ -44,6 +46,8 @@ None.
   `�`.
 - In a name, a blank braille cell (U+2800) is a space. So with one between its words, `Jo Ann` is the
   same name as with a space, and still differs from `JoAnn`.
+- A name is right-to-left if it still has any character in U+0590–08FF, U+FB1D–FDFF, U+FE70–FEFC,
+  U+10800–10FFF or U+1E800–1EFFF. The marks around it take no columns, and padding goes outside them.
 - In a session, `goal` needs a space before its tangle, and the other words stand alone on their
   lines. Nothing after `quit` is answered or refused.
 - A session's output counts as lost when its reader has gone, too, so `lead | head -1` ends with 101.

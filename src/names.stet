@@ -30,9 +30,22 @@ fn look_of(name: Str) -> Text {
   unicode.nfc(words.join(" "))
 }
 
+// The names as they're printed.
 pub type Names { by_person: List<Text> } where by_person.size == 4
 
-pub fn Names.new(roll: Roll) -> Names { Names { by_person: split_names(roll) } }
+pub fn Names.new(roll: Roll) -> Names {
+  Names { by_person: split_names(roll).map(name => kept_in_place(name)) }
+}
+
+// A left-to-right mark on each side stops a right-to-left name from turning its neighbors around.
+fn kept_in_place(name: Str) -> Text {
+  if name.chars.any(is_right_to_left) { "\u{200e}{name}\u{200e}" } else { name }
+}
+
+fn is_right_to_left(letter: Char) -> Bool {
+  letter is '\u{590}'..='\u{8ff}' | '\u{fb1d}'..='\u{fdff}' | '\u{fe70}'..='\u{fefc}'
+    | '\u{10800}'..='\u{10fff}' | '\u{1e800}'..='\u{1efff}'
+}
 
 pub fn Names.of(self, person: Person) -> Str { @by_person[person] }
 
