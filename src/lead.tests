@@ -75,6 +75,13 @@ test "a line that isn't UTF-8 is refused like any other" with scenarios {
   })
 }
 
+test "a long line is taken whole from a pipe" with scenarios {
+  with_tool(() => {
+    expect run_command("lead", input: "T".repeat(5000) + "\n")
+      == CommandResult { stdout: "{at_zero}Now 5000: Ann, Ben, Cat, Dan. 14999 moves to 0.\n" }
+  })
+}
+
 test "each answer appears before the next line is awaited" with scenarios {
   with_tool(() => {
     session = start_command("lead")
