@@ -28,6 +28,15 @@ expect_refused() {
 }
 
 expect_refused "$(twists 5000)"
+expect_refused "$(twists 4095)"
+
+# Every byte fills the terminal's buffer, even one that's no part of the request: a byte order mark,
+# or a carriage return (typed after Ctrl-V) that the cut leaves at the end.
+expect_refused "$(printf '\357\273\277')$(twists 5000)"
+expect_refused "$(twists 4094)$(printf '\026\r')$(twists 900)"
+
+# Ctrl-D sends a cut line on without ending it.
+expect_refused "$(twists 5000)$(printf '\004')R"
 
 expect_session "$(twists 4094)" 0 'Now 4095: Ann, Cat, Ben, Dan. 12284 moves to 0.'
 test ! -s complaints
