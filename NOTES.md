@@ -1,7 +1,10 @@
 # Notes
 
 ## Open questions
-None.
+- Is it all right that erasing can hide a cut? If someone pastes 5,000 `T`s and presses Backspace before
+  Enter, the line arrives with under 4,095 bytes, just as if it had been typed that way. So it's
+  accepted, which is the one gap in rule 14. Closing it would mean taking line editing over from the
+  terminal.
 
 ## Rules that must always hold
 1. The fraction is exact, however long we play: a twist adds one, and a rotation takes the negative
@@ -24,6 +27,7 @@ None.
 12. The four names can always be seen and told apart.
 13. No name moves another name, a rope or a number out of its place, where the terminal follows
     Unicode's rules for direction.
+14. A session never acts on part of a line that Linux's terminal has cut short.
 
 ## Other rules
 - The diagram has the needless crossings shaken out, so equal fractions have the same shape.
@@ -50,6 +54,8 @@ None.
   U+10800–10FFF or U+1E800–1EFFF. The marks around it take no columns, and padding goes outside them.
 - In a session, `goal` needs a space before its tangle, and the other words stand alone on their
   lines. Nothing after `quit` is answered or refused.
+- At a terminal, every byte before the LF counts toward a line's limit, even a byte order mark or a CR.
+  A line that's too long is refused even if it's blank or says `quit`.
 - A session's output counts as lost when its reader has gone, too, so `lead | head -1` ends with 101.
   `show` and `same` end quietly there, with 141.
 - Input that can't be read ends a session with a message and exit code 2.

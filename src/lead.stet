@@ -1,8 +1,8 @@
 // A live session, which answers each line of standard input as it arrives.
 must only panic explicitly
 
-import big { Nat }
 import io
+import streams { LineReader }
 import system
 import ./model { alike, played }
 import ./moves { Run, spelled }
@@ -21,24 +21,36 @@ pub fn run(tying: [Run], layout: Layout) -> u8 {
   claim never uses Session.back except [answer]
   claim never uses Session.aim_at except [answer]
 
-  var session = Session(tying), line_number = Nat.zero(), code: u8 = 0
+  is_from_terminal = Terminal.is_terminal(:input)
+  var session = Session(tying), lines = LineReader(system.no_limit), code: u8 = 0
   {
     print_status(session, layout)
-    io.each_stdin_line(line => {
-      line_number = line_number.add(Nat.from_u64(1))
-      answer(edit session, request.parse(line.utf8_lossy()), layout) catch Refusal(refusal) {
-        code = io.report(2, "untangle: {system.unquoted_line("line {line_number}: {refusal}")}")
+    while lines.next(() => io.read_stdin_chunk()) {
+      answer(edit session, read_request(lines, is_from_terminal), layout) catch Refusal(refusal) {
+        code = io.report(2, "untangle: {system.unquoted_line("line {lines.number}: {refusal}")}")
       }
-    })
+    }
   } catch e {
     match e {
       Ending(:quit) => {}
       Ending(:lost_output) => return io.report(101, "untangle: couldn't print the answer")
-      io.Error(error) => return io.report(2, "untangle: {error}")
+      io.Error(_) | streams.LineTooLong(_) => return io.report(2, "untangle: {e}")
     }
   }
 
   code
+}
+
+// Linux's terminal keeps this many bytes of a line, and silently drops the rest up to its LF.
+const terminal_line_bytes = 4095
+
+fn read_request(lines: LineReader, is_from_terminal: Bool) -> Request {
+  // A byte order mark or a CR takes up room there too, so this counts them.
+  (arrived, _) = lines.line_with_ending().cut('\n')
+  if is_from_terminal and arrived.size >= terminal_line_bytes { fail Refusal.too_long }
+
+  text = lines.line().utf8_lossy()
+  request.parse(if lines.number == 1 { text.trim_prefix("\u{feff}") } else { text })
 }
 
 fn answer(edit session: Session, asked: Request, layout: Layout) {

@@ -8,7 +8,7 @@ import ./notation { Mistake }
 // A goal is given by the moves that would tie it.
 pub type Request = nothing | moves(List<Run>) | back | goal(List<Run>) | hint | plan | show | quit
 
-pub type Refusal = mistyped(Mistake) | bare_fraction | no_goal | nothing_to_forget
+pub type Refusal = mistyped(Mistake) | bare_fraction | no_goal | nothing_to_forget | too_long
 
 Refusal is Shown {
   fn text(self) -> Text {
@@ -17,6 +17,8 @@ Refusal is Shown {
       :bare_fraction => "ropes can't jump to a fraction. To aim for one, type goal before it"
       :no_goal => "goal needs a tangle, as in goal 3/5 or goal TTRT"
       :nothing_to_forget => "there are no moves to take back"
+      :too_long =>
+        "too long for a terminal, which may have cut it short. Please split the line or use a pipe"
     }
   }
 }
