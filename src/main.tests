@@ -252,6 +252,22 @@ test "the largest size is drawn in full, across and down" with scenarios {
   with_tool(() => { _ = expect_show(fraction, fraction, steps: 0, size: 500) })
 }
 
+test "at the largest size, the caption doesn't ask for a larger one" with scenarios {
+  with_tool(() => {
+    expect_end(
+      "show 501 --size 500 --steps 0",
+      """
+        The shaded box holds the tangle 1.
+
+        Step  Move    Top left  Top right  Bottom right  Bottom left  Fraction
+         now          Ann       Cat        Ben           Dan          501
+        (use --steps to see more)
+         end          Dan       Cat        Ann           Ben          0
+        """,
+    )
+  })
+}
+
 test "a large diagram is right where its crossings take turns across and down" with scenarios {
   words = "T (TRT) ".repeat(30) + each("", "R")
   size = each(29, 31)

@@ -39,6 +39,7 @@ done
 
 "$PROGRAM" show 1000000 --steps 1000000 > out
 tail -n 1 out | grep -q '^ *end .* 0$'
+test "$(tail -n 2 out | head -n 1)" = '(no more steps can be listed)'
 
 # A session's plan between two such tangles, typed back in, reaches its goal.
 printf 'goal %s\nplan\n' "$(repeat T3R 20000)$(repeat T4R 20000)" > requests
