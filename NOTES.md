@@ -42,7 +42,8 @@
 - `show` and `lead` join their arguments with spaces. Each of `same`'s two tangles has to be one
   argument.
 - `--steps` goes up to 1,000,000 and `--size` up to 500. Neither shortens the "To undo" or the
-  "To reach" line, which always has every move.
+  "To reach" line, which always has every move. At its limit, neither is advised: the shaded box's
+  caption only gives its tangle, and the table says `(no more steps can be listed)`.
 - Names have to differ by more than invisible characters, the spaces between their words or how an
   accent was typed. A difference of case or alphabet is enough.
 - Direction marks (U+061C, U+200E, U+200F, U+202A–202E and U+2066–2069) are dropped from a name before

@@ -284,10 +284,9 @@ pub fn draw(fraction: Fraction, standing: Places, names: Names, limit: Limit) ->
   }
 
   if has_crossings(shape.core) {
-    lines.extend([
-      "",
-      "The shaded box holds the tangle {shape.core}. Use --size to see more of it.",
-    ])
+    can_draw_more = Limit.of(limit + 1) is not none
+    advice = if can_draw_more { " Use --size to see more of it." } else { "" }
+    lines.extend(["", "The shaded box holds the tangle {shape.core}.{advice}"])
   }
 
   lines

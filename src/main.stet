@@ -35,15 +35,13 @@ type Command =
 type Words = List<Text> where it.size > 0
 
 data Show {
-  names: Roll = usual_names,  // who starts where, clockwise from the top left
-  steps: StepLimit = 40,      // list up to N undoing moves one by one
-  size: diagram.Limit = 10,   // draw up to N crossings across, and N down
-  home: Bool,                 // end show's undoing with the first person back at the top left
+  names: Roll = usual_names,     // who starts where, clockwise from the top left
+  steps: report.StepLimit = 40,  // list up to N undoing moves one by one
+  size: diagram.Limit = 10,      // draw up to N crossings across, and N down
+  home: Bool,                    // end show's undoing with the first person back at the top left
 }
 
 const usual_names: Roll = "Ann,Ben,Cat,Dan"
-
-type StepLimit = Int where 0 <= it <= 1_000_000
 
 Command is cli.Cli
 

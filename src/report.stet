@@ -13,7 +13,15 @@ import ./notation
 import ./places { Places, walked }
 import ./session { Session, is_reached_by }
 
-pub data Layout { names: Names, max_steps: Size, max_crossings: diagram.Limit, ends_at_home: Bool }
+// How many moves the table lists.
+pub type StepLimit = Int where 0 <= it <= 1_000_000
+
+pub data Layout {
+  names: Names,
+  max_steps: StepLimit,
+  max_crossings: diagram.Limit,
+  ends_at_home: Bool,
+}
 
 // Describes the tangle that `tying` makes from untangled ropes, and how to undo it.
 pub fn show<E>(tying: [Run], layout: Layout, print: fn(Str) fails E) {
@@ -179,7 +187,8 @@ fn print_steps<E>(
   }
 
   if total.compare(Nat.from_u64(u64(shown.size))) > 0 {
-    print("(use --steps to see more)")
+    can_list_more = StepLimit.of(layout.max_steps + 1) is not none
+    print(if can_list_more { "(use --steps to see more)" } else { "(no more steps can be listed)" })
     steps.print_row("end", none, standing.after(way), fraction.after_all(way), print)
   }
 }
