@@ -5,6 +5,9 @@
   Enter, the line arrives with under 4,095 bytes, just as if it had been typed that way. So it's
   accepted, which is the one gap in rule 14. Closing it would mean taking line editing over from the
   terminal.
+- Should more names be refused under rule 12? `דן 2` and `2 דן` differ as typed, but Unicode's rules lay
+  them out alike. A few rare characters that some fonts leave blank, such as U+1D159, U+13441 and U+FFF9,
+  can also set two names apart. These are still accepted, since the ticket keeps every other answer.
 
 ## Rules that must always hold
 1. The fraction is exact, however long we play: a twist adds one, and a rotation takes the negative
