@@ -138,6 +138,17 @@ test "a byte order mark is skipped at the start of the input, and only there" wi
   })
 }
 
+test "a file with a byte order mark and CRLF is read line for line" with scenarios {
+  with_tool(() => {
+    expect_session(
+      "lead",
+      input: "\u{feff}T\r\nT0\r\n,\r\nback\r\nback\r\nback\r\nback\r\n",
+      output: (at_zero + at_one.repeat(5) + at_zero).trim_end(),
+      refused: [7],
+    )
+  })
+}
+
 test "each answer appears before the next line is awaited" with scenarios {
   with_tool(() => {
     session = start_command("lead")

@@ -31,13 +31,13 @@ test "show gives the fraction, and the moves that tie and undo it" with scenario
 
 test "same compares reduced fractions" with scenarios {
   with_tool(() => {
-    expect run_command("same TTRT 2/4")
+    expect run_command(each("same TTRT 2/4", "same 'twist, twist, rotate, twist' 2/4"))
       == CommandResult { stdout: "The same tangle: both are 1/2.\n" }
     expect run_command("same TRTRTR ''")
       == CommandResult { stdout: "The same tangle: both are 0.\n" }
     expect run_command("same RTT -1/0")
       == CommandResult { stdout: "The same tangle: both are infinity.\n" }
-    expect run_command("same TR RT") == CommandResult {
+    expect run_command(each("same TR RT", "same TR -inf")) == CommandResult {
       exit_code: 1,
       stdout: "Different tangles: the first is -1, and the second is infinity.\n",
     }
@@ -132,6 +132,39 @@ test "a long list of steps skips to its end" with scenarios {
         """,
     )
   )
+}
+
+test "--size and --steps cut the diagram and the table short" with scenarios {
+  with_tool(() => {
+    expect_output(
+      "show -7/3 --size 2 --steps 3",
+      """
+        Fraction: -7/3
+        To tie:   TTT TRT TRT R  (10 moves)
+        To undo:  TT TRT TRT T  (9 moves)
+
+        Ben ──▒▒▒▒▒═══╗ ╭───╮ ╔══ Cat
+              ▒▒▒▒▒   ║ │   │ ║
+              ▒▒▒▒▒   ║ │   │ ║
+              ║ ╭─╯   ║ │   │ ║
+              ╚═══╗ ╭─║─╯ ╔═│═╝
+              ╭─╯ ║ │ ║   ║ │
+              │ ╔═╝ │ ║   ║ │
+              ╰───╮ │ ║   ║ │
+        Dan ════╝ ╰─╯ ╚═══╝ ╰──── Ann
+
+        The shaded box holds the tangle -1. Use --size to see more of it.
+
+        Step  Move    Top left  Top right  Bottom right  Bottom left  Fraction
+         now          Ben       Cat        Ann           Dan          -7/3
+           1  twist   Ben       Ann        Cat           Dan          -4/3
+           2  twist   Ben       Cat        Ann           Dan          -1/3
+           3  twist   Ben       Ann        Cat           Dan          2/3
+        (use --steps to see more)
+         end          Cat       Dan        Ben           Ann          0
+        """,
+    )
+  })
 }
 
 // Returns the moves on a line such as "To undo:  R TT  (3 moves)", after checking their count.
@@ -394,10 +427,7 @@ test "names of any width stand beside their own ends" with scenarios {
 
 test "a name that can't be seen, or can't be told from another, is refused" with scenarios {
   names = each("\u{200b},Ben,Cat,Dan", "Ann,Ann\u{200b},Cat,Dan", "Zo\u{eb},Zoe\u{308},Cat,Dan")
-  with_tool(() => {
-    ran = run_command("show T --names '{names}'")
-    expect ran.exit_code == 2 and ran.stdout == ""
-  })
+  with_tool(() => expect_names_refused(names))
 }
 
 test "a pasted name loses its direction marks" with scenarios {
@@ -642,13 +672,49 @@ test "--home twists where rotations alone would end at infinity" with scenarios 
       "show RTR --home",
       "Fraction: 0\nTo tie:   R T R  (3 moves)\nTo undo:  TRT  (3 moves)\n",
     )
-    expect_start(
+    expect_output(
       "show TT --home",
-      "Fraction: 2\nTo tie:   T T  (2 moves)\nTo undo:  R TRT T TRT  (8 moves)\n",
+      """
+        Fraction: 2
+        To tie:   T T  (2 moves)
+        To undo:  R TRT T TRT  (8 moves)
+
+        Ann ──────╮ ╔═══╗ ╭── Ben
+                ╔═══╝ ╭───╯
+        Dan ════╝ ╰───╯ ╚════ Cat
+
+        Step  Move    Top left  Top right  Bottom right  Bottom left  Fraction
+         now          Ann       Ben        Cat           Dan          2
+           1  rotate  Dan       Ann        Ben           Cat          -1/2
+           2  twist   Dan       Ben        Ann           Cat          1/2
+           3  rotate  Cat       Dan        Ben           Ann          -2
+           4  twist   Cat       Ben        Dan           Ann          -1
+           5  twist   Cat       Dan        Ben           Ann          0
+           6  twist   Cat       Ben        Dan           Ann          1
+           7  rotate  Ann       Cat        Ben           Dan          -1
+           8  twist   Ann       Ben        Cat           Dan          0
+        """,
     )
-    expect_start(
+    expect_output(
       "show RRTR --home",
-      "Fraction: -1\nTo tie:   R R T R  (4 moves)\nTo undo:  T R2 TRT  (6 moves)\n",
+      """
+        Fraction: -1
+        To tie:   R R T R  (4 moves)
+        To undo:  T R2 TRT  (6 moves)
+
+        Ben ──────╮ ╔══ Cat
+                ╔═│═╝
+        Dan ════╝ ╰──── Ann
+
+        Step  Move    Top left  Top right  Bottom right  Bottom left  Fraction
+         now          Ben       Cat        Ann           Dan          -1
+           1  twist   Ben       Ann        Cat           Dan          0
+           2  rotate  Dan       Ben        Ann           Cat          infinity
+           3  rotate  Cat       Dan        Ben           Ann          0
+           4  twist   Cat       Ben        Dan           Ann          1
+           5  rotate  Ann       Cat        Ben           Dan          -1
+           6  twist   Ann       Ben        Cat           Dan          0
+        """,
     )
   })
 }
