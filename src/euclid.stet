@@ -1,15 +1,17 @@
 // Euclid's algorithm, which finds the moves that undo a tangle or tie one.
 //
 // Write a negative fraction as -a/b. A twist makes it -(a - b)/b, and a bottom twist makes it
-// -a/(b - a). So each quotient in Euclid's algorithm is the length of a run.
+// -a/(b - a). So each quotient in Euclid's algorithm is the length of a run. subtraction.stet
+// describes it a figure at a time, and the claims here say that the runs are those figures.
 must only panic explicitly
 
 import big { Integer, Nat }
-import ./distance { descent, descent_by_bottom_twists, descent_by_twists, distance, no_shortcut }
-import ./figures { copies, descent_figures, figures_of }
+import ./figures { copies, figures_of }
 import ./fraction { Fraction }
-import ./model { Ratio, alike, played }
-import ./moves { Move, Run, repeated, spelled }
+import ./model { Ratio, played }
+import ./moves { Move, Run, spelled }
+import ./shortcut
+import ./subtraction { descent, descent_by_bottom_twists, descent_by_twists }
 
 // A fraction to tie, as the leader gave it. It needn't be reduced.
 pub data Target { top: Integer, bottom: Integer } where not (top.is_zero() and bottom.is_zero())
@@ -18,8 +20,7 @@ pub spec fn Target.ratio(self) -> Ratio { Ratio { top: @top.value(), bottom: @bo
 
 pub fn undoing_moves(fraction: Fraction) -> List<Run> {
   claim model.is_zero(played(fraction.ratio(), spelled(result)))
-  claim spelled(result).size == distance(fraction.ratio())
-  claim figures_of(result) == figures.undoing(fraction.ratio())
+  claim figures_of(result) == subtraction.undoing(fraction.ratio())
   claim every run in result { run.count.value() > 0 }
   claim terminates
   claim never panics except ["deep recursion"]
@@ -31,18 +32,20 @@ pub proof fn undoing_is_shortest(fraction: Fraction, other: [Move]) {
   require model.is_zero(played(fraction.ratio(), other))
   claim spelled(undoing_moves(fraction)).size <= other.size
 
-  no_shortcut(fraction.ratio(), other)
+  figures.moves_are_spelled(undoing_moves(fraction))
+  shortcut.undoing_is_shortest(fraction.ratio(), other)
 }
 
 // Returns moves that make the target from untangled ropes. They're the moves that undo its mirror
 // image, made in the opposite order.
 pub fn tying_moves(target: Target) -> List<Run> {
   claim model.is_equal(played(model.untangled(), spelled(result)), target.ratio())
-  claim spelled(result).size == distance(model.mirrored(target.ratio()))
+  claim spelled(result).size == shortcut.length(subtraction.undoing(model.mirrored(target.ratio())))
   claim terminates
   claim never panics except ["deep recursion"]
 
   undoing = moves_to_zero(target.top.neg(), target.bottom)
+  proof figures.moves_are_spelled(undoing)
   proof moves.runs_reverse(undoing)
   proof model.reversal_ties(target.ratio(), spelled(undoing))
   undoing.reversed()
@@ -53,7 +56,7 @@ pub proof fn tying_is_shortest(target: Target, other: [Move]) {
   claim spelled(tying_moves(target)).size <= other.size
 
   model.reversal_undoes(target.ratio(), other)
-  no_shortcut(model.mirrored(target.ratio()), other.reversed())
+  shortcut.undoing_is_shortest(model.mirrored(target.ratio()), other.reversed())
 }
 
 // The fraction that's reported for a target has the target's value.
@@ -80,15 +83,18 @@ pub proof fn ropes_come_free(tying: [Run]) {
 
 // The fraction top/bottom needn't be reduced.
 fn moves_to_zero(top: Integer, bottom: Integer) -> List<Run> {
+  spec start = Ratio { top: top.value(), bottom: bottom.value() }
   proved require top.value() != 0 or bottom.value() != 0
-  claim model.is_zero(played(Ratio { top: top.value(), bottom: bottom.value() }, spelled(result)))
-  claim spelled(result).size == distance(Ratio { top: top.value(), bottom: bottom.value() })
-  claim figures_of(result) == figures.undoing(Ratio { top: top.value(), bottom: bottom.value() })
+  claim figures_of(result) == subtraction.undoing(start)
+  claim model.is_zero(played(start, spelled(result))) by {
+    figures.moves_are_spelled(result)
+    subtraction.undoing_reaches_zero(start)
+  }
+
   claim every run in result { run.count.value() > 0 }
   claim terminates
   claim never panics except ["deep recursion"]
 
-  spec start = Ratio { top: top.value(), bottom: bottom.value() }
   var runs = List<Run>(), a = top.magnitude, b = bottom.magnitude
 
   // A rotation makes a positive fraction negative, and makes infinity zero.
@@ -99,16 +105,11 @@ fn moves_to_zero(top: Integer, bottom: Integer) -> List<Run> {
 
   while not a.is_zero() {
     // The runs so far have brought the tangle to -a/b, which isn't infinity.
-    invariant alike(played(start, spelled(runs)), Ratio { top: -a.value(), bottom: b.value() })
+    invariant figures_of(runs) + descent(a.value(), b.value()) == subtraction.undoing(start)
     invariant b.value() > 0
-    invariant spelled(runs).size + descent(a.value(), b.value()) == distance(start)
-    invariant figures_of(runs) + descent_figures(a.value(), b.value()) == figures.undoing(start)
     decreases a.value() + b.value()
 
-    spec before = Ratio { top: -a.value(), bottom: b.value() }
-    run = divide(edit a, edit b)
-    proof model.leap_after(start, runs, run, before)
-    runs.push(run)
+    runs.push(divide(edit a, edit b))
   }
 
   runs
@@ -119,25 +120,13 @@ fn moves_to_zero(top: Integer, bottom: Integer) -> List<Run> {
 fn divide(edit a: Nat, edit b: Nat) -> Run {
   proved require a.value() > 0 and b.value() > 0
   claim b.value() > 0 and a.value() + b.value() < (old a).value() + (old b).value()
-  claim Ratio { top: -a.value(), bottom: b.value() } == model.leaped(
-    Ratio { top: -(old a).value(), bottom: (old b).value() },
-    result.figure,
-    result.count.value(),
-  )
   claim descent((old a).value(), (old b).value())
-    == repeated(result.figure, result.count.value()).size + descent(a.value(), b.value())
-  claim descent_figures((old a).value(), (old b).value())
-    == copies(result.figure, result.count.value()) + descent_figures(a.value(), b.value())
+    == copies(result.figure, result.count.value()) + descent(a.value(), b.value())
   claim result.count.value() > 0
 
   if a.compare(b) >= 0 {
     division = a.div_rem(b) else panic("b is positive")
     proof descent_by_twists(division.remainder.value(), b.value(), division.quotient.value())
-    proof figures.descent_by_twists(
-      division.remainder.value(),
-      b.value(),
-      division.quotient.value(),
-    )
     a = division.remainder
     return Run { figure: :twist, count: division.quotient }
   }
@@ -147,6 +136,5 @@ fn divide(edit a: Nat, edit b: Nat) -> Run {
   division = b.checked_sub(one)?.div_rem(a) else panic("a and b are positive")
   b = division.remainder.add(one)
   proof descent_by_bottom_twists(a.value(), b.value(), division.quotient.value())
-  proof figures.descent_by_bottom_twists(a.value(), b.value(), division.quotient.value())
   Run { figure: :bottom_twist, count: division.quotient }
 }

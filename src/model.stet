@@ -81,16 +81,6 @@ pub proof fn leap_is_right(ratio: Ratio, figure: Figure, count: Int) {
   if count > 0 { leap_is_right(ratio, figure, count - 1) }
 }
 
-// If `runs` take `start` to `reached`, then one more run leaps on from there.
-pub proof fn leap_after(start: Ratio, runs: [Run], run: Run, reached: Ratio) {
-  require alike(played(start, spelled(runs)), reached)
-  claim alike(played(start, spelled(runs + [run])), leaped(reached, run.figure, run.count.value()))
-
-  played_in_turn(start, spelled(runs), repeated(run.figure, run.count.value()))
-  scale_is_kept(reached, -1, repeated(run.figure, run.count.value()))
-  leap_is_right(reached, run.figure, run.count.value())
-}
-
 pub spec fn mirrored(ratio: Ratio) -> Ratio { Ratio { top: -ratio.top, bottom: ratio.bottom } }
 
 // Seen in a mirror, each move takes itself back.

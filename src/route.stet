@@ -19,17 +19,12 @@ pub fn between(from: Fraction, goal: Fraction) -> List<Run> {
   claim terminates
   claim never panics except ["deep recursion"]
 
+  proof shortcut.way_arrives(from.ratio(), goal.ratio())
   proof shortcut.way_ends_at_goal(goal.ratio())
   if from.is_same(goal) { return [] }
 
   // The goal is tied by making `back` in the opposite order, so the two meet at their last runs.
   var out = euclid.undoing_moves(from), back = euclid.undoing_moves(goal.mirrored())
-  prove alike(played(from.ratio(), figures.moves_of(way)), goal.ratio()) by {
-    figures.moves_are_spelled(out)
-    figures.moves_are_spelled(back)
-    model.scale_is_kept(goal.mirrored().ratio(), -1, spelled(back))
-    shortcut.way_arrives(from.ratio(), goal.ratio())
-  }
 
   // Unless one tangle is zero or infinity, they meet by twisting from -1 to 0 and on to 1. A
   // rotation does the same.

@@ -2,12 +2,11 @@
 // Only claims and proofs use this.
 //
 // The way is empty at the goal, and no move shortens it by more than one move. So no other sequence
-// gets there sooner.
-import ./figures {
-  approach, but_last, copies, descent_figures, last_figure_leaps, moves_in_turn, moves_of, undoing,
-}
+// gets there sooner. The way to zero is Euclid's undoing, so that's shortest too.
+import ./figures { but_last, copies, last_figure_leaps, moves_in_turn, moves_of }
 import ./model { Ratio, alike, is_reduced, mirrored, moved, played }
 import ./moves { Figure, Move }
+import ./subtraction { approach, descent, undoing }
 
 pub spec fn way(from: Ratio, goal: Ratio) -> [Figure] {
   joined(undoing(from), undoing(mirrored(goal)))
@@ -63,12 +62,12 @@ spec fn after(ratio: Ratio, figures: [Figure]) -> Ratio { played(ratio, moves_of
 
 pub proof fn way_arrives(from: Ratio, goal: Ratio) {
   require is_reduced(from), is_reduced(goal)
-  require model.is_zero(played(from, moves_of(undoing(from))))
-  require model.is_zero(played(mirrored(goal), moves_of(undoing(mirrored(goal)))))
   claim alike(played(from, moves_of(way(from, goal))), goal)
 
   out = undoing(from)
   back = undoing(mirrored(goal))
+  subtraction.undoing_reaches_zero(from)
+  subtraction.undoing_reaches_zero(mirrored(goal))
   model.mirror_stays_reduced(goal)
   zero_is_untangled(mirrored(goal), moves_of(back))
   if out.last() == some(Figure.twist) and back.last() == some(Figure.twist) {
@@ -129,6 +128,13 @@ pub proof fn way_is_shortest(from: Ratio, goal: Ratio, other: [Move]) {
   model.played_stays_reduced(from, other)
   model.reduced_form_is_unique(played(from, other), goal)
   way_ends_at_goal(goal)
+}
+
+pub proof fn undoing_is_shortest(from: Ratio, other: [Move]) {
+  require played(from, other).top == 0
+  claim length(undoing(from)) <= other.size
+
+  no_move_gains_two(from, model.untangled(), other)
 }
 
 pub proof fn way_ends_at_goal(goal: Ratio) {
@@ -243,12 +249,12 @@ spec fn is_move(before: [Figure], next: [Figure]) -> Bool {
 
 proof fn move_among_crossings(before: [Figure], next: [Figure], a: Int, b: Int, back: [Figure]) {
   require is_move(before, next), a > 0, b > 0
-  claim gains_one_at_most(before + descent_figures(a, b), next + descent_figures(a, b), back)
+  claim gains_one_at_most(before + descent(a, b), next + descent(a, b), back)
 
-  joined_length(before + descent_figures(a, b), back)
-  joined_length(next + descent_figures(a, b), back)
-  moves_in_turn(before, descent_figures(a, b))
-  moves_in_turn(next, descent_figures(a, b))
+  joined_length(before + descent(a, b), back)
+  joined_length(next + descent(a, b), back)
+  moves_in_turn(before, descent(a, b))
+  moves_in_turn(next, descent(a, b))
   first_figures(approach(a, b), but_last(back))
 }
 
