@@ -1,5 +1,4 @@
-import ./helpers { SmallCount, runs_of }
-import ./notation
+import ./helpers { SmallCount, runs_of, tying_of }
 import ./places
 import ./reader { expect_diagram }
 
@@ -7,9 +6,7 @@ fn picture_of(runs: [Run], limit: Limit) -> List<Text> {
   draw(Fraction.tied_by(runs), places.start.after(runs), Names("a,b,c,d"), limit)
 }
 
-fn drawn(typed: Str, limit: Limit = 10) -> Text {
-  picture_of(notation.parse(typed).tying_moves(), limit).join("\n")
-}
+fn drawn(typed: Str, limit: Limit = 10) -> Text { picture_of(tying_of(typed), limit).join("\n") }
 
 test "in a twist, the rope from the bottom goes over" {
   expect drawn("T") == """
@@ -81,7 +78,7 @@ test "the printed diagram has the tangle's fraction" {
   for top in -13..=13 {
     for bottom in 0..=13 {
       if top == 0 and bottom == 0 { continue }
-      expect_read_back(notation.parse("{top}/{bottom}").tying_moves(), limit)
+      expect_read_back(tying_of("{top}/{bottom}"), limit)
     }
   }
 }
@@ -107,5 +104,5 @@ test "a shaded box can hold a fraction beyond 64 bits" {
   sign = each("", "-")
   target =
     each("18446744073709551617", "1/18446744073709551616", "{"7".repeat(40)}/{"31".repeat(19)}")
-  expect_read_back(notation.parse(sign + target).tying_moves(), 10)
+  expect_read_back(tying_of(sign + target), 10)
 }

@@ -1,8 +1,9 @@
+import ./helpers { tying_of }
 import ./notation
-import ./plain { Game, spelled_out }
+import ./plain { game_after, spelled_out }
 
 fn extra_after(letters: Str) -> Text {
-  notation.format_moves(extra_moves(places.start.after(notation.parse(letters).tying_moves())))
+  notation.format_moves(extra_moves(places.start.after(tying_of(letters))))
 }
 
 test "each corner has its own way home" {
@@ -15,7 +16,6 @@ test "each corner has its own way home" {
 // The moves in `mixing` put the four in each of their 24 orders.
 test "the way home ends at zero, and no search finds a shorter one" {
   mixing = each("", "T", "RT", "RRT", "RRRT", "TRRT") + "R".repeat(each(0..4))
-  var mixed = Game {}
-  mixed.play(mixing)
+  mixed = game_after(mixing)
   expect plain.shortest_ways_home(mixed.people).has(spelled_out(extra_after(mixing)))
 }

@@ -1,13 +1,10 @@
 // These tests run whole sessions through the real main, on a simulated machine.
 import server/scenarios { CommandResult, becomes_true, run_command, start_command }
-import ./fraction { Fraction }
-import ./helpers { SmallCount }
-import ./main
+import ./helpers { FewCalls, SmallCount, letters_of, tangle }
 import ./notation
-import ./plain { Game, spelled_out, written_out }
+import ./plain { game_after, name_of, spelled_out, table_of_steps, written_out }
 import ./route
-
-fn with_tool(scene: fn()) { scenarios.run(main.main, autostart: false, scene) }
+import ./tool { expect_session, with_tool }
 
 const at_zero = "Now 0: Ann, Ben, Cat, Dan. That's the goal.\n"
 const at_one = "Now 1: Ann, Cat, Ben, Dan. 2 moves to 0.\n"
@@ -169,16 +166,6 @@ test "lost output ends the session, even if its input stays open" with scenarios
     expect session.wait_for_exit(1s) == 101
     expect session.stderr().ends_with("untangle: couldn't print the answer\n")
   })
-}
-
-// `refused` has the numbers of the lines that have to be refused.
-fn expect_session(arguments: Str, input: Str, output: Str, refused: [Int] = []) {
-  ran = run_command(arguments, input)
-  expect ran.stdout == "{output}\n"
-  expect ran.exit_code == if refused.is_empty() { 0 } else { 2 }
-  messages = ran.stderr.lines()
-  expect messages.size == refused.size
-  for at, number in refused { expect messages[at].starts_with("untangle: line {number}: ") }
 }
 
 test "back forgets a line at a time, as far as the start, and leaves the goal" with scenarios {
@@ -384,7 +371,7 @@ type Pieces = List<Piece> where 1 <= it.size <= 8
 // if the page is otherwise the one that such words would give.
 test "any names leave the page as Latin ones of the same widths would" (
   names: [Pieces; 4],
-  start: Calls,
+  start: FewCalls,
 ) with scenarios {
   typed = names.map(pieces => pieces.map(piece => piece.text).join(""))
   if Set.of(typed).size < 4 { return }
@@ -463,13 +450,17 @@ test "the help lists the lines" with scenarios {
   })
 }
 
-type Calls = List<Bool> where 1 <= it.size <= 8
-type Line = moves(Calls) | goal(Calls) | mistyped(Calls) | blank | back | hint | plan | show
-type Lines = List<Line> where it.size <= 15
+type Line =
+  | moves(FewCalls)
+  | goal(FewCalls)
+  | mistyped(FewCalls)
+  | blank
+  | back
+  | hint
+  | plan
+  | show
 
-fn letters_of(are_twists: Calls) -> Text {
-  are_twists.map(is_twist => if is_twist { "T" } else { "R" }).join("")
-}
+type Lines = List<Line> where it.size <= 15
 
 fn Line.typed(self) -> Text {
   match self {
@@ -484,12 +475,6 @@ fn Line.typed(self) -> Text {
   }
 }
 
-fn game_after(letters: Str) -> Game {
-  var game = Game {}
-  game.play(letters)
-  game
-}
-
 // A plain session, which keeps what was typed and plays it all again for each answer.
 type PlainSession { start: Text, lines: List<Text> = [], goal: Text = "" }
 
@@ -497,10 +482,7 @@ fn PlainSession.letters(self) -> Text { @start + @lines.join("") }
 
 // route.tests checks this against a search.
 fn PlainSession.way(self) -> Text {
-  [from, goal] = [@letters(), @goal].map(
-    letters => Fraction.tied_by(notation.parse(letters).tying_moves())
-  ) else panic("there are two")
-  spelled_out(notation.format_moves(route.between(from, goal)))
+  spelled_out(notation.format_moves(route.between(tangle(@letters()), tangle(@goal))))
 }
 
 fn PlainSession.status(self) -> Text {
@@ -515,15 +497,6 @@ fn PlainSession.status(self) -> Text {
   "Now {game.fraction()}: {game.people.join(", ")}. {remaining}.\n"
 }
 
-fn name_of(letter: Char) -> Str {
-  if letter == 'T' { "twist" } else { "rotate" }
-}
-
-fn row_of(step: Str, move: Str, game: Game) -> Text {
-  [a, b, c, d] = game.people else panic("there are four")
-  "{step.pad_start(4)}  {move.pad_end(8)}{a.pad_end(10)}{b.pad_end(11)}{c.pad_end(14)}{d.pad_end(13)}{game.fraction()}\n"
-}
-
 fn PlainSession.plan(self, steps: Int) -> Text {
   way = @way()
   goal = game_after(@goal).fraction()
@@ -533,23 +506,11 @@ fn PlainSession.plan(self, steps: Int) -> Text {
     "{written_out(way)}  ({way.size.with_noun("move", "moves")})"
   }
 
-  var game = game_after(@letters()), text = "To reach {goal}: {described}\n"
-  text += "Step  Move    Top left  Top right  Bottom right  Bottom left  Fraction\n"
-  text += row_of("now", "", game)
-  for at, letter in way.char_list() {
-    game.play("{letter}")
-    if at < steps { text += row_of("{at + 1}", name_of(letter), game) }
-  }
-
-  expect game.fraction() == goal
-  if way.size > steps {
-    text += "(use --steps to see more)\n" + row_of("end", "", game)
-  }
-
-  text
+  rows = table_of_steps(game_after(@letters()), way, goal, steps)
+  "To reach {goal}: {described}\n{rows.join("\n")}\n"
 }
 
-test "any session agrees with the plain one" (start: Calls, lines: Lines, steps: SmallCount)
+test "any session agrees with the plain one" (start: FewCalls, lines: Lines, steps: SmallCount)
     with scenarios {
   options = "--names a,b,c,d --steps {steps} --size 3" + each("", " --home")
   with_tool(() => {

@@ -1,15 +1,9 @@
 // These tests run the real main on a simulated machine.
 import server/scenarios { CommandResult, run_command }
-import ./plain { Game, Value, spelled_out }
+import ./helpers { Calls, Count, CountedWords, letters_of, typed }
+import ./plain { Value, game_after, name_of, spelled_out, table_of_steps }
 import ./reader { expect_diagram }
-
-fn with_tool(scene: fn()) { scenarios.run(main, autostart: false, scene) }
-
-fn expect_start(arguments: Str, start: Str) {
-  ran = run_command(arguments)
-  expect ran.exit_code == 0 and ran.stderr == ""
-  expect ran.stdout.first_bytes(start.size) == start
-}
+import ./tool { expect_end, expect_output, expect_start, moves_on, with_tool }
 
 test "show gives the fraction, and the moves that tie and undo it" with scenarios {
   with_tool(() => {
@@ -83,12 +77,6 @@ test "a mistyped option is named, and help is given when it's asked for" with sc
     expect_start("--help", "usage: untangle COMMAND\n")
     expect_start(each("show -h", "help show"), "usage: untangle show [options] TANGLE...\n")
   })
-}
-
-fn expect_end(arguments: Str, lines: Str) {
-  ran = run_command(arguments)
-  expect ran.exit_code == 0 and ran.stderr == ""
-  expect ran.stdout.last_bytes(lines.size + 1) == "{lines}\n"
 }
 
 test "show lists where everyone stands after each undoing move" with scenarios {
@@ -167,35 +155,6 @@ test "--size and --steps cut the diagram and the table short" with scenarios {
   })
 }
 
-// Returns the moves on a line such as "To undo:  R TT  (3 moves)", after checking their count.
-fn moves_on(line: Str, label: Str) -> Text {
-  expect line.starts_with(label)
-  if line == "{label}no moves" { return "" }
-  (printed, count) = line.trim_prefix(label).cut_text("  ")
-  letters = spelled_out(printed)
-  expect count == "({letters.size.with_noun("move", "moves").replace(",", "")})"
-  letters
-}
-
-fn row_of(label: Str, game: Game) -> Text { "{label} {game.people.join(" ")} {game.fraction()}" }
-
-// The rows that the table should have, with single spaces between their cells.
-fn rows_for(tied: Game, undoing: Str, steps: Int) -> List<Text> {
-  var game = copy tied, rows: List<Text> = [row_of("now", tied)]
-  for at, letter in undoing.char_list() {
-    game.play("{letter}")
-    name = if letter == 'T' { "twist" } else { "rotate" }
-    if at < steps { rows.push(row_of("{at + 1} {name}", game)) }
-  }
-
-  expect game.fraction() == "0"
-  if undoing.size > steps {
-    rows.extend(["(use --steps to see more)", row_of("end", game)])
-  }
-
-  rows
-}
-
 // Runs `show`, and checks every line that it prints against the plain game, which plays the moves
 // on the "To tie" line. Returns those moves.
 fn expect_show(tangle: Str, fraction: Str, steps: Int, size: Int) -> Text {
@@ -205,48 +164,26 @@ fn expect_show(tangle: Str, fraction: Str, steps: Int, size: Int) -> Text {
   heading = lines.find_where(line => line.starts_with("Step")) else panic("there's no table")
 
   tying = moves_on(lines[1], "To tie:   ")
-  var game = Game {}
-  game.play(tying)
+  game = game_after(tying)
   expect game.fraction() == fraction
   expect lines[0] == "Fraction: {fraction}"
 
   expect lines[3] == "" and lines[heading - 1] == ""
   expect_diagram(lines[4..heading - 1], fraction, game.people, size)
 
-  rows = lines[heading + 1..].map(line => line.words().list().join(" "))
-  expect rows == rows_for(game, moves_on(lines[2], "To undo:  "), steps)
+  expect lines[heading..] == table_of_steps(game, moves_on(lines[2], "To undo:  "), "0", steps)
   tying
 }
 
-fn fraction_after(letters: Str) -> Text {
-  var game = Game {}
-  game.play(letters)
-  game.fraction()
-}
-
-type Calls = List<Bool> where it.size <= 40
-
-test "following the printed steps unties the ropes" (are_twists: Calls) with scenarios {
-  calls = are_twists.map(is_twist => if is_twist { "twist" } else { "rotate" }).join(" ")
-  letters = are_twists.map(is_twist => if is_twist { "T" } else { "R" }).join("")
+test "following the printed steps unties the ropes" (calls: Calls) with scenarios {
+  letters = letters_of(calls)
+  words = letters.char_list().map(letter => "{name_of(letter)}").join(" ")
   with_tool(() => {
-    expect expect_show(calls, fraction_after(letters), steps: 200, size: 10) == letters
+    expect expect_show(words, game_after(letters).fraction(), steps: 200, size: 10) == letters
   })
 }
 
-table Word      | typed: Str {
-  twists        | "T"
-  rotations     | "R"
-  bottom_twists | "(TRT)"
-}
-
-type Count = Int where 0 <= it <= 12
-type CountedWords = List<(Word, Count)> where it.size <= 12
 type SmallSize = Int where 1 <= it <= 12
-
-fn typed(words: CountedWords) -> Text {
-  words.map(((word, count)) => "{word.typed}{count}").join(" ")
-}
 
 test "all that show prints is true of any moves" (
   words: CountedWords,
@@ -255,7 +192,7 @@ test "all that show prints is true of any moves" (
 ) with scenarios {
   letters = spelled_out(typed(words))
   with_tool(() => {
-    expect expect_show(typed(words), fraction_after(letters), steps, size) == letters
+    expect expect_show(typed(words), game_after(letters).fraction(), steps, size) == letters
   })
 }
 
@@ -305,14 +242,14 @@ test "a large diagram is right where its crossings take turns across and down" w
   words = "T (TRT) ".repeat(30) + each("", "R")
   size = each(29, 31)
   with_tool(() => {
-    _ = expect_show(words, fraction_after(spelled_out(words)), 0, size)
+    _ = expect_show(words, game_after(spelled_out(words)).fraction(), 0, size)
   })
 }
 
 test "all that show prints is true beyond 64 bits" with scenarios {
   words = "T3 R ".repeat(60) + each("", "T", "R")
   with_tool(() => {
-    _ = expect_show(words, fraction_after(spelled_out(words)), 200, 10)
+    _ = expect_show(words, game_after(spelled_out(words)).fraction(), 200, 10)
   })
 }
 
@@ -339,7 +276,7 @@ fn expect_verdict(first: Str, first_fraction: Str, second: Str, second_fraction:
 
 // Each sequence is compared with another, and with itself after moves that change nothing.
 test "same agrees with the plain game" (first: CountedWords, second: CountedWords) with scenarios {
-  [fraction, other] = [first, second].map(words => fraction_after(spelled_out(typed(words))))
+  [fraction, other] = [first, second].map(words => game_after(spelled_out(typed(words))).fraction())
     else panic("there are two")
   with_tool(() => {
     expect_verdict(typed(first), fraction, typed(second), other)
@@ -465,22 +402,18 @@ test "a blank braille cell is only printed between words" with scenarios {
   })
 }
 
-fn expect_output(arguments: Str, lines: Str) {
-  expect run_command(arguments) == CommandResult { stdout: "{lines}\n" }
-}
-
 test "right-to-left names are printed between marks, which take no columns" with scenarios {
-  typed = [
+  hebrew = [
     "\u{5d3}\u{5df}",
     "\u{5e8}\u{5d5}\u{5ea}",
     "\u{5d0}\u{5d1}\u{5d9}",
     "\u{5de}\u{5d9}\u{5db}\u{5dc}",
   ]
   [dan, ruth, avi, michal] =
-    typed.map(name => "\u{200e}{name}\u{200e}") else panic("there are four")
+    hebrew.map(name => "\u{200e}{name}\u{200e}") else panic("there are four")
   with_tool(() => {
     expect_output(
-      "show 3/2 --names {typed.join(",")}",
+      "show 3/2 --names {hebrew.join(",")}",
       """
         Fraction: 3/2
         To tie:   T TRT T  (5 moves)
@@ -740,8 +673,7 @@ test "--home only adds a shortest way home, and its rows" (words: CountedWords, 
     heading = usual.find_where(line => line.starts_with("Step")) else panic("there's no table")
     expect lines[..2] == usual[..2] and lines[3..heading + 1] == usual[3..heading + 1]
 
-    var tied = Game {}
-    tied.play(spelled_out(typed(words)))
+    tied = game_after(spelled_out(typed(words)))
     undoing = moves_on(usual[2], "To undo:  ")
     var undone = copy tied
     undone.play(undoing)
@@ -753,7 +685,6 @@ test "--home only adds a shortest way home, and its rows" (words: CountedWords, 
       expect lines[2].starts_with(usual[2].cut_text("  (").0 + " ")
     }
 
-    rows = lines[heading + 1..].map(line => line.words().list().join(" "))
-    expect rows == rows_for(tied, whole, limit)
+    expect lines[heading..] == table_of_steps(tied, whole, "0", limit)
   })
 }

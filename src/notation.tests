@@ -1,7 +1,7 @@
 import ./fraction { Fraction }
-import ./helpers { SmallCount, runs_of, single_moves }
+import ./helpers { SmallCount, runs_of, single_moves, tangle, tying_of }
 
-fn value_of(typed: Str) -> Text { "{Fraction.tied_by(parse(typed).tying_moves())}" }
+fn value_of(typed: Str) -> Text { "{tangle(typed)}" }
 
 test "moves can be letters, words or counted runs" {
   typed = each("TTRT", "t t r t", "T2 R T", " Twist, twist, ROTATE, twist\n", "T(TRT)", "T2R5T0T1")
@@ -51,7 +51,7 @@ test "long runs are counted" {
 
 test "printed moves read back the same" (figures: List<(Figure, SmallCount)>) {
   runs = runs_of(figures)
-  expect single_moves(parse(format_moves(runs)).tying_moves()) == single_moves(runs)
+  expect single_moves(tying_of(format_moves(runs))) == single_moves(runs)
 }
 
 test "a printed fraction reads back the same" (figures: List<(Figure, SmallCount)>) {

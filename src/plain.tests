@@ -64,6 +64,44 @@ pub fn Game.play(edit self, letters: Str) {
 
 pub fn Game.fraction(self) -> Text { @value.in_lowest_terms() }
 
+// Returns the game after those moves from untangled ropes.
+pub fn game_after(letters: Str) -> Game {
+  var game = Game {}
+  game.play(letters)
+  game
+}
+
+pub fn name_of(letter: Char) -> Str {
+  if letter == 'T' { "twist" } else { "rotate" }
+}
+
+// Returns the lines of the table that lists up to `steps` moves of `way`, which has to lead from
+// `start` to the fraction `goal`. The padding is right for short names and up to 9,999 steps.
+pub fn table_of_steps(start: Game, way: Str, goal: Str, steps: Int) -> List<Text> {
+  var game = copy start
+  var lines: List<Text> = [
+    "Step  Move    Top left  Top right  Bottom right  Bottom left  Fraction",
+    row_of("now", "", game),
+  ]
+  for at, letter in way.char_list() {
+    game.play("{letter}")
+    if at < steps { lines.push(row_of("{at + 1}", name_of(letter), game)) }
+  }
+
+  expect game.fraction() == goal
+  if way.size > steps {
+    lines.extend(["(use --steps to see more)", row_of("end", "", game)])
+  }
+
+  lines
+}
+
+fn row_of(step: Str, move: Str, game: Game) -> Text {
+  [a, b, c, d] = game.people else panic("there are four")
+  people = "{a.pad_end(10)}{b.pad_end(11)}{c.pad_end(14)}{d.pad_end(13)}"
+  "{step.pad_start(4)}  {move.pad_end(8)}{people}{game.fraction()}"
+}
+
 // Turns printed moves, such as "T3 R (TRT)2", into a letter for each move.
 pub fn spelled_out(printed: Str) -> Text {
   var letters = ""

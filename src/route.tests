@@ -1,8 +1,6 @@
-import ./helpers { SmallCount, runs_of }
+import ./helpers { SmallCount, runs_of, tangle }
 import ./notation
 import ./plain { Game, Value, spelled_out, written_out }
-
-fn tangle(typed: Str) -> Fraction { Fraction.tied_by(notation.parse(typed).tying_moves()) }
 
 fn way(from: Str, goal: Str) -> Text { notation.format_moves(between(tangle(from), tangle(goal))) }
 

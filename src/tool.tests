@@ -1,0 +1,42 @@
+// Runs the real main on a simulated machine, and checks its answers.
+import server/scenarios { CommandResult, run_command }
+import ./main
+import ./plain { spelled_out }
+
+pub fn with_tool(scene: fn()) { scenarios.run(main.main, autostart: false, scene) }
+
+pub fn expect_output(arguments: Str, lines: Str) {
+  expect run_command(arguments) == CommandResult { stdout: "{lines}\n" }
+}
+
+pub fn expect_start(arguments: Str, start: Str) {
+  ran = run_command(arguments)
+  expect ran.exit_code == 0 and ran.stderr == ""
+  expect ran.stdout.first_bytes(start.size) == start
+}
+
+pub fn expect_end(arguments: Str, lines: Str) {
+  ran = run_command(arguments)
+  expect ran.exit_code == 0 and ran.stderr == ""
+  expect ran.stdout.last_bytes(lines.size + 1) == "{lines}\n"
+}
+
+// `refused` has the numbers of the lines that have to be refused.
+pub fn expect_session(arguments: Str, input: Str, output: Str, refused: [Int] = []) {
+  ran = run_command(arguments, input)
+  expect ran.stdout == "{output}\n"
+  expect ran.exit_code == if refused.is_empty() { 0 } else { 2 }
+  messages = ran.stderr.lines()
+  expect messages.size == refused.size
+  for at, number in refused { expect messages[at].starts_with("untangle: line {number}: ") }
+}
+
+// Returns the moves on a line such as "To undo:  R TT  (3 moves)", after checking their count.
+pub fn moves_on(line: Str, label: Str) -> Text {
+  expect line.starts_with(label)
+  if line == "{label}no moves" { return "" }
+  (printed, count) = line.trim_prefix(label).cut_text("  ")
+  letters = spelled_out(printed)
+  expect count == "({letters.size.with_noun("move", "moves").replace(",", "")})"
+  letters
+}
