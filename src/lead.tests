@@ -328,69 +328,6 @@ test "show and plan follow the options, and show ignores the goal" with scenario
   })
 }
 
-test "only right-to-left names get marks, and a printed one can be typed back in" with scenarios {
-  typed_ali = "\u{639}\u{644}\u{64a}"
-  ali = "\u{200e}{typed_ali}\u{200e}"
-  maryam = "\u{200e}\u{645}\u{631}\u{64a}\u{645}\u{200e}"
-  with_tool(() => {
-    expect_session(
-      "lead 3/2 --names Ann,{typed_ali},{maryam},Dan",
-      input: "R\ngoal 1/3\nplan\n",
-      output: """
-        Now 3/2: Dan, Ann, {ali}, {maryam}. 6 moves to 0.
-        Now -2/3: {maryam}, Dan, Ann, {ali}. 5 moves to 0.
-        Now -2/3: {maryam}, Dan, Ann, {ali}. 1 move to 1/3.
-        To reach 1/3: T  (1 move)
-        Step  Move    Top left  Top right  Bottom right  Bottom left  Fraction
-         now          {maryam}      Dan        Ann           {ali}          -2/3
-           1  twist   {maryam}      Ann        Dan           {ali}          1/3
-        """,
-    )
-  })
-}
-
-// What names are made of. Digits and brackets take their direction from what's around them.
-table Piece      | text: Str        | columns: Int | is_right_to_left: Bool {
-  latin          | "a"              | 1            | false
-  two_words      | "b c"            | 3            | false
-  digit          | "2"              | 1            | false
-  opening        | "("              | 1            | false
-  closing        | ")"              | 1            | false
-  wide           | "美"             | 2            | false
-  emoji          | "👩\u{200d}🏫"   | 2            | false
-  hebrew         | "\u{5d3}"        | 1            | true
-  pointed_hebrew | "\u{5df}\u{5b8}" | 1            | true
-  arabic         | "\u{639}"        | 1            | true
-  arabic_digit   | "\u{663}"        | 1            | true
-  adlam          | "\u{1e900}"      | 1            | true
-}
-
-type Pieces = List<Piece> where 1 <= it.size <= 8
-
-// Between two left-to-right marks, a name is laid out as one left-to-right word. So nothing moves
-// if the page is otherwise the one that such words would give.
-test "any names leave the page as Latin ones of the same widths would" (
-  names: [Pieces; 4],
-  start: FewCalls,
-) with scenarios {
-  typed = names.map(pieces => pieces.map(piece => piece.text).join(""))
-  if Set.of(typed).size < 4 { return }
-  stand_ins =
-    List.filled_by(4, at => "WXYZ"[at..at + 1].repeat(names[at].sum(piece => piece.columns)))
-  command = "lead {letters_of(start)} --steps 3 --size 2 --home"
-  input = "show\ngoal 2/3\nplan\n"
-  with_tool(() => {
-    var page = run_command("{command} --names {stand_ins.join(",")}", input).stdout
-    for at, name in typed {
-      mark = if names[at].any(piece => piece.is_right_to_left) { "\u{200e}" } else { "" }
-      page = page.replace(stand_ins[at], "{mark}{name}{mark}")
-    }
-
-    expect run_command("{command} --names '{typed.join(",")}'", input)
-      == CommandResult { stdout: page }
-  })
-}
-
 test "--home changes show, and not a status, a plan or a hint" with scenarios {
   with_tool(() => {
     expect_session("lead --home", input: "T\nplan\nshow\nRT\nhint\n", output: """

@@ -345,101 +345,6 @@ test "any fraction can have a sign, however it's spelled and wherever it's typed
   })
 }
 
-test "names of any width stand beside their own ends" with scenarios {
-  with_tool(
-    () => expect_start(
-      "show TRR --names Alexandria,Bo,美咲,Di",
-      """
-        Fraction: 1
-        To tie:   T R R  (3 moves)
-        To undo:  R T  (2 moves)
-
-                Bo ──────╮ ╔══ Di
-                       ╔═══╝
-              美咲 ════╝ ╰──── Alexandria
-        """,
-    )
-  )
-}
-
-test "a name that can't be seen, or can't be told from another, is refused" with scenarios {
-  names = each("\u{200b},Ben,Cat,Dan", "Ann,Ann\u{200b},Cat,Dan", "Zo\u{eb},Zoe\u{308},Cat,Dan")
-  with_tool(() => expect_names_refused(names))
-}
-
-test "a pasted name loses its direction marks" with scenarios {
-  with_tool(() => {
-    names = "\u{202a}Ann\u{202c},Ben \u{200e},C\u{200f}at,\u{2068}Dan\u{2069}"
-    expect run_command("lead --names '{names}'", input: "T\n") == CommandResult {
-      stdout: "Now 0: Ann, Ben, Cat, Dan. That's the goal.\nNow 1: Ann, Cat, Ben, Dan. 2 moves to 0.\n",
-    }
-  })
-}
-
-fn expect_names_refused(names: Str) {
-  ran = run_command("show T --names '{names}'")
-  expect ran.exit_code == 2 and ran.stdout == "" and ran.stderr.contains("--names")
-}
-
-test "a direction mark doesn't make a second Ben" with scenarios {
-  with_tool(() => expect_names_refused("Ann,Ben\u{200e},Ben,Dan"))
-}
-
-test "a blank braille cell isn't a name, and doesn't make a second Ann" with scenarios {
-  with_tool(() => expect_names_refused(each("\u{2800},Ben,Cat,Dan", "Ann,Ann\u{2800},Cat,Dan")))
-}
-
-test "a blank braille cell is only printed between words" with scenarios {
-  with_tool(() => {
-    expect run_command("lead --names '\u{2800}Ann\u{2800},Jo\u{2800}Ann,⠃⠑⠝,Dan'", input: "R\n")
-      == CommandResult {
-        stdout: """
-          Now 0: Ann, Jo\u{2800}Ann, ⠃⠑⠝, Dan. That's the goal.
-          Now infinity: Dan, Ann, Jo\u{2800}Ann, ⠃⠑⠝. 1 move to 0.
-
-          """,
-      }
-  })
-}
-
-test "right-to-left names are printed between marks, which take no columns" with scenarios {
-  hebrew = [
-    "\u{5d3}\u{5df}",
-    "\u{5e8}\u{5d5}\u{5ea}",
-    "\u{5d0}\u{5d1}\u{5d9}",
-    "\u{5de}\u{5d9}\u{5db}\u{5dc}",
-  ]
-  [dan, ruth, avi, michal] =
-    hebrew.map(name => "\u{200e}{name}\u{200e}") else panic("there are four")
-  with_tool(() => {
-    expect_output(
-      "show 3/2 --names {hebrew.join(",")}",
-      """
-        Fraction: 3/2
-        To tie:   T TRT T  (5 moves)
-        To undo:  R TRT TT  (6 moves)
-
-        {michal} ══╗   ╭───╮ ╭── {dan}
-               ║ ╭─╯   │ │
-               ╚═│═╗   │ │
-               ╭─╯ ║ ╭───╯
-               │ ╔═╝ │ │
-               ╰─║─╮ │ │
-         {avi} ════╝ ╰─╯ ╰──── {ruth}
-
-        Step  Move    Top left  Top right  Bottom right  Bottom left  Fraction
-         now          {michal}      {dan}         {ruth}           {avi}          3/2
-           1  rotate  {avi}       {michal}       {dan}            {ruth}          -2/3
-           2  twist   {avi}       {dan}         {michal}          {ruth}          1/3
-           3  rotate  {ruth}       {avi}        {dan}            {michal}         -3
-           4  twist   {ruth}       {dan}         {avi}           {michal}         -2
-           5  twist   {ruth}       {avi}        {dan}            {michal}         -1
-           6  twist   {ruth}       {dan}         {avi}           {michal}         0
-        """,
-    )
-  })
-}
-
 test "--home goes on until the first person is at the top left" with scenarios {
   with_tool(() => {
     expect_output(

@@ -57,13 +57,3 @@ pub fn Names.clockwise(self, places: Places) -> List<Text> {
 pub fn Names.width(self) -> Int {
   @by_person.map(name => unicode.display_width(name)).max() else panic("there are four names")
 }
-
-test "a roll has four different names" {
-  expect Names(" Jo Ann, Bo,美咲子さん,Al ").by_person == ["Jo Ann", "Bo", "美咲子さん", "Al"]
-  expect Names("Jo Ann,Bo,美咲子さん,Al").width() == 10
-  expect not is_roll(each("", "a,b,c", "a,b,c,d,e", "a,b,c, a", "a,b, ,d"))
-}
-
-test "a name can't break a line or move the cursor" {
-  expect Names("a\nb,c\td,e\u{1b}f,g").by_person == ["a�b", "c�d", "e�f", "g"]
-}

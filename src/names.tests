@@ -1,3 +1,17 @@
+import server/scenarios { CommandResult, run_command }
+import ./helpers { FewCalls, letters_of }
+import ./tool { expect_output, expect_session, expect_start, with_tool }
+
+test "a roll has four different names" {
+  expect Names(" Jo Ann, Bo,美咲子さん,Al ").by_person == ["Jo Ann", "Bo", "美咲子さん", "Al"]
+  expect Names("Jo Ann,Bo,美咲子さん,Al").width() == 10
+  expect not is_roll(each("", "a,b,c", "a,b,c,d,e", "a,b,c, a", "a,b, ,d"))
+}
+
+test "a name can't break a line or move the cursor" {
+  expect Names("a\nb,c\td,e\u{1b}f,g").by_person == ["a�b", "c�d", "e�f", "g"]
+}
+
 // Each row is one name to the eye, and has some ways to type it.
 const lookalikes: List<List<Text>> = [
   ["", " ", "\u{a0}", "\u{200b} \u{200b}", "\u{301}", "\u{2800}", "\u{2800}\u{200b} \u{2800}"],
@@ -104,4 +118,162 @@ test "one right-to-left character puts a name between marks, and no other does" 
     mark = if is_marked { "\u{200e}" } else { "" }
     expect printed("x{letter}y,b,c,d") == ["{mark}x{letter}y{mark}", "b", "c", "d"]
   }
+}
+
+fn expect_names_refused(names: Str) {
+  ran = run_command("show T --names '{names}'")
+  expect ran.exit_code == 2 and ran.stdout == "" and ran.stderr.contains("--names")
+}
+
+test "a name that can't be seen, or can't be told from another, is refused" with scenarios {
+  names = each("\u{200b},Ben,Cat,Dan", "Ann,Ann\u{200b},Cat,Dan", "Zo\u{eb},Zoe\u{308},Cat,Dan")
+  with_tool(() => expect_names_refused(names))
+}
+
+test "a direction mark doesn't make a second Ben" with scenarios {
+  with_tool(() => expect_names_refused("Ann,Ben\u{200e},Ben,Dan"))
+}
+
+test "a blank braille cell isn't a name, and doesn't make a second Ann" with scenarios {
+  with_tool(() => expect_names_refused(each("\u{2800},Ben,Cat,Dan", "Ann,Ann\u{2800},Cat,Dan")))
+}
+
+test "a blank braille cell is only printed between words" with scenarios {
+  with_tool(() => {
+    expect run_command("lead --names '\u{2800}Ann\u{2800},Jo\u{2800}Ann,⠃⠑⠝,Dan'", input: "R\n")
+      == CommandResult {
+        stdout: """
+          Now 0: Ann, Jo\u{2800}Ann, ⠃⠑⠝, Dan. That's the goal.
+          Now infinity: Dan, Ann, Jo\u{2800}Ann, ⠃⠑⠝. 1 move to 0.
+
+          """,
+      }
+  })
+}
+
+test "a pasted name loses its direction marks" with scenarios {
+  with_tool(() => {
+    names = "\u{202a}Ann\u{202c},Ben \u{200e},C\u{200f}at,\u{2068}Dan\u{2069}"
+    expect run_command("lead --names '{names}'", input: "T\n") == CommandResult {
+      stdout: "Now 0: Ann, Ben, Cat, Dan. That's the goal.\nNow 1: Ann, Cat, Ben, Dan. 2 moves to 0.\n",
+    }
+  })
+}
+
+test "names of any width stand beside their own ends" with scenarios {
+  with_tool(
+    () => expect_start(
+      "show TRR --names Alexandria,Bo,美咲,Di",
+      """
+        Fraction: 1
+        To tie:   T R R  (3 moves)
+        To undo:  R T  (2 moves)
+
+                Bo ──────╮ ╔══ Di
+                       ╔═══╝
+              美咲 ════╝ ╰──── Alexandria
+        """,
+    )
+  )
+}
+
+test "right-to-left names are printed between marks, which take no columns" with scenarios {
+  hebrew = [
+    "\u{5d3}\u{5df}",
+    "\u{5e8}\u{5d5}\u{5ea}",
+    "\u{5d0}\u{5d1}\u{5d9}",
+    "\u{5de}\u{5d9}\u{5db}\u{5dc}",
+  ]
+  [dan, ruth, avi, michal] =
+    hebrew.map(name => "\u{200e}{name}\u{200e}") else panic("there are four")
+  with_tool(() => {
+    expect_output(
+      "show 3/2 --names {hebrew.join(",")}",
+      """
+        Fraction: 3/2
+        To tie:   T TRT T  (5 moves)
+        To undo:  R TRT TT  (6 moves)
+
+        {michal} ══╗   ╭───╮ ╭── {dan}
+               ║ ╭─╯   │ │
+               ╚═│═╗   │ │
+               ╭─╯ ║ ╭───╯
+               │ ╔═╝ │ │
+               ╰─║─╮ │ │
+         {avi} ════╝ ╰─╯ ╰──── {ruth}
+
+        Step  Move    Top left  Top right  Bottom right  Bottom left  Fraction
+         now          {michal}      {dan}         {ruth}           {avi}          3/2
+           1  rotate  {avi}       {michal}       {dan}            {ruth}          -2/3
+           2  twist   {avi}       {dan}         {michal}          {ruth}          1/3
+           3  rotate  {ruth}       {avi}        {dan}            {michal}         -3
+           4  twist   {ruth}       {dan}         {avi}           {michal}         -2
+           5  twist   {ruth}       {avi}        {dan}            {michal}         -1
+           6  twist   {ruth}       {dan}         {avi}           {michal}         0
+        """,
+    )
+  })
+}
+
+test "only right-to-left names get marks, and a printed one can be typed back in" with scenarios {
+  typed_ali = "\u{639}\u{644}\u{64a}"
+  ali = "\u{200e}{typed_ali}\u{200e}"
+  maryam = "\u{200e}\u{645}\u{631}\u{64a}\u{645}\u{200e}"
+  with_tool(() => {
+    expect_session(
+      "lead 3/2 --names Ann,{typed_ali},{maryam},Dan",
+      input: "R\ngoal 1/3\nplan\n",
+      output: """
+        Now 3/2: Dan, Ann, {ali}, {maryam}. 6 moves to 0.
+        Now -2/3: {maryam}, Dan, Ann, {ali}. 5 moves to 0.
+        Now -2/3: {maryam}, Dan, Ann, {ali}. 1 move to 1/3.
+        To reach 1/3: T  (1 move)
+        Step  Move    Top left  Top right  Bottom right  Bottom left  Fraction
+         now          {maryam}      Dan        Ann           {ali}          -2/3
+           1  twist   {maryam}      Ann        Dan           {ali}          1/3
+        """,
+    )
+  })
+}
+
+// What names are made of. Digits and brackets take their direction from what's around them.
+table Piece      | text: Str        | columns: Int | is_right_to_left: Bool {
+  latin          | "a"              | 1            | false
+  two_words      | "b c"            | 3            | false
+  digit          | "2"              | 1            | false
+  opening        | "("              | 1            | false
+  closing        | ")"              | 1            | false
+  wide           | "美"             | 2            | false
+  emoji          | "👩\u{200d}🏫"   | 2            | false
+  hebrew         | "\u{5d3}"        | 1            | true
+  pointed_hebrew | "\u{5df}\u{5b8}" | 1            | true
+  arabic         | "\u{639}"        | 1            | true
+  arabic_digit   | "\u{663}"        | 1            | true
+  adlam          | "\u{1e900}"      | 1            | true
+}
+
+type Pieces = List<Piece> where 1 <= it.size <= 8
+
+// Between two left-to-right marks, a name is laid out as one left-to-right word. So nothing moves
+// if the page is otherwise the one that such words would give.
+test "any names leave the page as Latin ones of the same widths would" (
+  names: [Pieces; 4],
+  start: FewCalls,
+) with scenarios {
+  typed = names.map(pieces => pieces.map(piece => piece.text).join(""))
+  if Set.of(typed).size < 4 { return }
+  stand_ins =
+    List.filled_by(4, at => "WXYZ"[at..at + 1].repeat(names[at].sum(piece => piece.columns)))
+  command = "lead {letters_of(start)} --steps 3 --size 2 --home"
+  input = "show\ngoal 2/3\nplan\n"
+  with_tool(() => {
+    var page = run_command("{command} --names {stand_ins.join(",")}", input).stdout
+    for at, name in typed {
+      mark = if names[at].any(piece => piece.is_right_to_left) { "\u{200e}" } else { "" }
+      page = page.replace(stand_ins[at], "{mark}{name}{mark}")
+    }
+
+    expect run_command("{command} --names '{typed.join(",")}'", input)
+      == CommandResult { stdout: page }
+  })
 }
