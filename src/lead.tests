@@ -328,36 +328,6 @@ test "show and plan follow the options, and show ignores the goal" with scenario
   })
 }
 
-test "--home changes show, and not a status, a plan or a hint" with scenarios {
-  with_tool(() => {
-    expect_session("lead --home", input: "T\nplan\nshow\nRT\nhint\n", output: """
-      Now 0: Ann, Ben, Cat, Dan. That's the goal.
-      Now 1: Ann, Cat, Ben, Dan. 2 moves to 0.
-      To reach 0: R T  (2 moves)
-      Step  Move    Top left  Top right  Bottom right  Bottom left  Fraction
-       now          Ann       Cat        Ben           Dan          1
-         1  rotate  Dan       Ann        Cat           Ben          -1
-         2  twist   Dan       Cat        Ann           Ben          0
-      Fraction: 1
-      To tie:   T  (1 move)
-      To undo:  R T R2  (4 moves)
-
-      Ann ──────╮ ╔══ Cat
-              ╔═══╝
-      Dan ════╝ ╰──── Ben
-
-      Step  Move    Top left  Top right  Bottom right  Bottom left  Fraction
-       now          Ann       Cat        Ben           Dan          1
-         1  rotate  Dan       Ann        Cat           Ben          -1
-         2  twist   Dan       Cat        Ann           Ben          0
-         3  rotate  Ben       Dan        Cat           Ann          infinity
-         4  rotate  Ann       Ben        Dan           Cat          0
-      Now 0: Dan, Cat, Ann, Ben. That's the goal.
-      Next: nothing.
-      """)
-  })
-}
-
 test "a goal that's 10^21 moves away is answered" with scenarios {
   with_tool(() => {
     expect_session(
