@@ -8,10 +8,8 @@ import ./fraction { Fraction }
 import ./model { Ratio, alike }
 import ./moves { Figure, Run }
 import ./names { Names }
+import ./options { SizeLimit, can_raise_size }
 import ./places { Person, Places }
-
-// How many crossings are drawn across, and how many down.
-pub type Limit = Int where 1 <= it <= 500
 
 // The side that a crossing is added to, and the figure that takes it off a negative tangle.
 table Side | figure: Figure {
@@ -41,15 +39,15 @@ spec fn wrapped(core: Ratio, crossings: [Side], is_positive: Bool) -> Ratio {
 
 spec fn Shape.tangle(self) -> Ratio { wrapped(@core.ratio(), @crossings, @is_positive) }
 
-// Takes off crossings as Euclid's algorithm does, up to `limit` from each side.
-fn shape_of(fraction: Fraction, limit: Limit) -> Shape {
+// Takes off crossings as Euclid's algorithm does, up to `size` from each side.
+fn shape_of(fraction: Fraction, size: SizeLimit) -> Shape {
   claim alike(result.tangle(), fraction.ratio())
-  claim every side: Side { result.crossings.count(each => each == side) <= limit }
+  claim every side: Side { result.crossings.count(each => each == side) <= size }
 
   // Nothing is shaded over until one side is full.
   claim if result.core.ratio().top != 0 and result.core.ratio().bottom != 0 {
-    result.crossings.count(each => each == :right) == limit
-      or result.crossings.count(each => each == :bottom) == limit
+    result.crossings.count(each => each == :right) == size
+      or result.crossings.count(each => each == :bottom) == size
   }
 
   claim terminates
@@ -59,9 +57,9 @@ fn shape_of(fraction: Fraction, limit: Limit) -> Shape {
   spec negative = core.ratio()
   while has_crossings(core) {
     invariant alike(wrapped(core.ratio(), crossings, false), negative)
-    invariant crossings.count(each => each == :right) <= limit
-    invariant crossings.count(each => each == :bottom) <= limit
-    decreases 2 * limit
+    invariant crossings.count(each => each == :right) <= size
+    invariant crossings.count(each => each == :bottom) <= size
+    decreases 2 * size
       - crossings.count(each => each == :right)
       - crossings.count(each => each == :bottom)
 
@@ -71,7 +69,7 @@ fn shape_of(fraction: Fraction, limit: Limit) -> Shape {
       else => crossings.last() else :right  // The last one could be on either side.
     }
 
-    if crossings.count(each => each == side) == limit { break }
+    if crossings.count(each => each == side) == size { break }
     proof model.leap_is_right(core.ratio(), side.figure, 1)
     proof signs_pass_through(core.ratio(), crossings, false)
     crossings.push(side)
@@ -246,17 +244,17 @@ fn draw_shape(shape: Shape, standing: Places) -> Drawing {
 }
 
 // Returns the diagram's lines, with each person's name beside the end that they hold. It has up to
-// `limit` crossings across and as many down, and shades over any others.
-pub fn draw(fraction: Fraction, standing: Places, names: Names, limit: Limit) -> List<Text> {
+// `size` crossings across and as many down, and shades over any others.
+pub fn draw(fraction: Fraction, standing: Places, names: Names, size: SizeLimit) -> List<Text> {
   proved require standing.can_hold(fraction.ratio())
   claim draw_shape.calls.size == 1
   claim every draw_shape(_, holders) returned drawn {
     alike(drawn.tangle, fraction.ratio()) and holders == standing
   }
 
-  claim before shape_of(_, size) { size == limit }
+  claim before shape_of(_, given) { given == size }
 
-  shape = shape_of(fraction, limit)
+  shape = shape_of(fraction, size)
   var drawing = draw_shape(shape, standing)
   (width, height) = (drawing.width, drawing.height)
   ends = [
@@ -284,8 +282,7 @@ pub fn draw(fraction: Fraction, standing: Places, names: Names, limit: Limit) ->
   }
 
   if has_crossings(shape.core) {
-    can_draw_more = Limit.of(limit + 1) is not none
-    advice = if can_draw_more { " Use --size to see more of it." } else { "" }
+    advice = if can_raise_size(size) { " Use --size to see more of it." } else { "" }
     lines.extend(["", "The shaded box holds the tangle {shape.core}.{advice}"])
   }
 

@@ -2,11 +2,11 @@ import ./helpers { SmallCount, runs_of, tying_of }
 import ./places
 import ./reader { expect_diagram }
 
-fn picture_of(runs: [Run], limit: Limit) -> List<Text> {
-  draw(Fraction.tied_by(runs), places.start.after(runs), Names("a,b,c,d"), limit)
+fn picture_of(runs: [Run], size: SizeLimit) -> List<Text> {
+  draw(Fraction.tied_by(runs), places.start.after(runs), Names("a,b,c,d"), size)
 }
 
-fn drawn(typed: Str, limit: Limit = 10) -> Text { picture_of(tying_of(typed), limit).join("\n") }
+fn drawn(typed: Str, size: SizeLimit = 10) -> Text { picture_of(tying_of(typed), size).join("\n") }
 
 test "in a twist, the rope from the bottom goes over" {
   expect drawn("T") == """
@@ -26,7 +26,7 @@ test "zero and infinity have no crossings" {
 }
 
 test "crossings that don't fit are shaded over" {
-  expect drawn("T1000 R2", limit: 1) == """
+  expect drawn("T1000 R2", size: 1) == """
     c ══▒▒▒▒▒───╮ ╔══ d
         ▒▒▒▒▒ ╔═══╝
     b ──▒▒▒▒▒═╝ ╰──── a
@@ -39,10 +39,10 @@ type SmallLimit = Int where 1 <= it <= 4
 
 test "a shaded core and its crossings make the tangle" (
   figures: List<(Figure, SmallCount)>,
-  limit: SmallLimit,
+  size: SmallLimit,
 ) {
   fraction = Fraction.tied_by(runs_of(figures))
-  shape = shape_of(fraction, limit)
+  shape = shape_of(fraction, size)
   crossings = shape.crossings.reversed().map(side => Run.once(side.figure))
   rebuilt = if shape.is_positive {
     shape.core.after_all(crossings)
@@ -55,9 +55,9 @@ test "a shaded core and its crossings make the tangle" (
 
 test "each person is drawn with their own rope" (
   figures: List<(Figure, SmallCount)>,
-  limit: SmallLimit,
+  size: SmallLimit,
 ) {
-  picture = picture_of(runs_of(figures), limit).join("\n")
+  picture = picture_of(runs_of(figures), size).join("\n")
   for name in ["a", "b"] {
     expect picture.contains("{name} ─") or picture.contains("─ {name}")
   }
@@ -67,37 +67,37 @@ test "each person is drawn with their own rope" (
   }
 }
 
-fn expect_read_back(runs: [Run], limit: Limit) {
+fn expect_read_back(runs: [Run], size: SizeLimit) {
   holders = Names("a,b,c,d").clockwise(places.start.after(runs))
-  expect_diagram(picture_of(runs, limit), "{Fraction.tied_by(runs)}", holders, limit)
+  expect_diagram(picture_of(runs, size), "{Fraction.tied_by(runs)}", holders, size)
 }
 
 // At 13, none of these is shaded.
 test "the printed diagram has the tangle's fraction" {
-  limit: Limit = each(1, 2, 3, 13)
+  size: SizeLimit = each(1, 2, 3, 13)
   for top in -13..=13 {
     for bottom in 0..=13 {
       if top == 0 and bottom == 0 { continue }
-      expect_read_back(tying_of("{top}/{bottom}"), limit)
+      expect_read_back(tying_of("{top}/{bottom}"), size)
     }
   }
 }
 
 test "the printed diagram is right after any ten moves" {
-  limit: Limit = each(1, 10)
+  size: SizeLimit = each(1, 10)
   for choices in 0..1024 {
     runs = [0, 1, 2, 3, 4, 5, 6, 7, 8, 9].map(
       bit => Run.once(if ((choices >> bit) & 1) == 0 { :twist } else { :rotate })
     )
-    expect_read_back(runs, limit)
+    expect_read_back(runs, size)
   }
 }
 
 test "a shaded diagram is right after any runs" (
   figures: List<(Figure, SmallCount)>,
-  limit: SmallLimit,
+  size: SmallLimit,
 ) {
-  expect_read_back(runs_of(figures), limit)
+  expect_read_back(runs_of(figures), size)
 }
 
 test "a shaded box can hold a fraction beyond 64 bits" {

@@ -6,14 +6,16 @@ import streams { LineReader }
 import system
 import ./model { alike, played }
 import ./moves { Run, spelled }
-import ./report { Layout }
+import ./names { Names }
+import ./options { Options }
+import ./report
 import ./request { Refusal, Request }
 import ./session { Session }
 
 type Ending = quit | lost_output
 
 // Leads a session from the tangle that `tying` makes, and returns the exit code.
-pub fn run(tying: [Run], layout: Layout) -> u8 {
+pub fn run(tying: [Run], options: Options) -> u8 {
   // There's one session, and only a line that has been read in full can change it.
   claim Session.new.calls.size == 1
   claim before Session.new(start) { start == tying }
@@ -21,12 +23,18 @@ pub fn run(tying: [Run], layout: Layout) -> u8 {
   claim never uses Session.back except [answer]
   claim never uses Session.aim_at except [answer]
 
+  names = Names(options.names)  // Every status needs them, so they're only worked out once.
   is_from_terminal = Terminal.is_terminal(:input)
   var session = Session(tying), lines = LineReader(system.no_limit), code: u8 = 0
   {
-    print_status(session, layout)
+    print_status(session, names)
     while lines.next(() => io.read_stdin_chunk()) {
-      answer(edit session, read_request(lines, is_from_terminal), layout) catch Refusal(refusal) {
+      answer(
+        edit session,
+        read_request(lines, is_from_terminal),
+        options,
+        names,
+      ) catch Refusal(refusal) {
         code = io.report(2, "untangle: {system.unquoted_line("line {lines.number}: {refusal}")}")
       }
     }
@@ -53,7 +61,7 @@ fn read_request(lines: LineReader, is_from_terminal: Bool) -> Request {
   request.parse(if lines.number == 1 { text.trim_prefix("\u{feff}") } else { text })
 }
 
-fn answer(edit session: Session, asked: Request, layout: Layout) {
+fn answer(edit session: Session, asked: Request, options: Options, names: Names) {
   // Only moves and `back` change what stands, and a `back` that's refused doesn't.
   spec lines = (old session).lines()
   claim session.lines() == match asked {
@@ -69,31 +77,31 @@ fn answer(edit session: Session, asked: Request, layout: Layout) {
   }
 
   claim before report.show(tying, given, _) {
-    spelled(tying) == (old session).made() and given == layout
+    spelled(tying) == (old session).made() and given == options
   }
 
   match asked {
     :nothing => {}
     :moves(runs) => {
       session.make(runs)
-      print_status(session, layout)
+      print_status(session, names)
     }
     :back => {
       if not session.back() { fail Refusal.nothing_to_forget }
-      print_status(session, layout)
+      print_status(session, names)
     }
     :goal(tying) => {
       session.aim_at(tying)
-      print_status(session, layout)
+      print_status(session, names)
     }
     :hint => print(report.hint(session))
-    :plan => report.plan(session, layout, line => print(line))
-    :show => report.show(session.tying(), layout, line => print(line))
+    :plan => report.plan(session, options, line => print(line))
+    :show => report.show(session.tying(), options, line => print(line))
     :quit => fail Ending.quit
   }
 }
 
-fn print_status(session: Session, layout: Layout) { print(report.status(session, layout.names)) }
+fn print_status(session: Session, names: Names) { print(report.status(session, names)) }
 
 // Unlike Console.print, this writes at once, and fails if the reader has closed the pipe.
 fn print(line: Str) {

@@ -4,10 +4,9 @@ must only panic explicitly
 import cli
 import io
 import system
-import ./diagram
 import ./lead
-import ./names { Names, Roll }
 import ./notation
+import ./options { Options }
 import ./report
 
 // Tracks two tangled ropes as a fraction, and finds the moves that undo them.
@@ -19,7 +18,7 @@ import ./report
 //   R  Rotate: everyone moves one place clockwise. This takes the negative reciprocal.
 type Command =
   // print a tangle, who stands where, and the moves that tie and undo it
-  | show(tangle: Words, Show)
+  | show(tangle: Words, Options)
   | same(first: Text, second: Text)  // say whether two tangles are the same, and exit with 1 if not
   // lead a live session from a tangle, or from untangled ropes, answering each line of input
   //
@@ -30,42 +29,16 @@ type Command =
   // plan         print that whole way, and list up to --steps of its moves
   // show         print what the show command would for the moves so far
   // quit         end the session
-  | lead(tangle: List<Text>, Show)
+  | lead(tangle: List<Text>, Options)
 
 type Words = List<Text> where it.size > 0
 
-data Show {
-  names: Roll = usual_names,     // who starts where, clockwise from the top left
-  steps: report.StepLimit = 40,  // list up to N undoing moves one by one
-  size: diagram.Limit = 10,      // draw up to N crossings across, and N down
-  home: Bool,                    // end show's undoing with the first person back at the top left
-}
-
-const usual_names: Roll = "Ann,Ben,Cat,Dan"
-
 Command is cli.Cli
-
-Show is cli.Cli {
-  names as "--names A,B,C,D", steps as "--steps N", size as "--size N"
-}
-
-fn Show.layout(self) -> report.Layout {
-  report.Layout {
-    names: Names(@names),
-    max_steps: @steps,
-    max_crossings: @size,
-    ends_at_home: @home,
-  }
-}
 
 fn run(command: Command) -> u8 {
   // The options reach the report as they were given.
-  claim before report.show(_, layout) {
-    command is :show(_, show) | :lead(_, show)
-      and layout.max_crossings == show.size
-      and layout.max_steps == show.steps
-      and layout.names == Names(show.names)
-      and layout.ends_at_home == show.home
+  claim before report.show(_, given) {
+    command is :show(_, options) | :lead(_, options) and given == options
   }
 
   // Each tangle that was typed reaches it too. A session's own claims say what it passes on.
@@ -74,10 +47,10 @@ fn run(command: Command) -> u8 {
       or (command is :show(words, _) and tying == notation.parse(words.join(" ")).tying_moves())
   }
 
-  claim before lead.run(tying, layout) {
-    command is :lead(words, show)
+  claim before lead.run(tying, given) {
+    command is :lead(words, options)
       and tying == notation.parse(words.join(" ")).tying_moves()
-      and layout == show.layout()
+      and given == options
   }
 
   claim before report.compare(first_tying, second_tying) {
@@ -104,10 +77,10 @@ fn run(command: Command) -> u8 {
   }
 
   match command {
-    :show(words, show) => {
+    :show(words, options) => {
       report.show(
         notation.parse(words.join(" ")).tying_moves(),
-        show.layout(),
+        options,
         line => Console.print(line),
       )
       0
@@ -117,7 +90,7 @@ fn run(command: Command) -> u8 {
       second_tying = notation.parse(second).tying_moves()
       if report.compare(first_tying, second_tying) { 0 } else { 1 }
     }
-    :lead(words, show) => lead.run(notation.parse(words.join(" ")).tying_moves(), show.layout())
+    :lead(words, options) => lead.run(notation.parse(words.join(" ")).tying_moves(), options)
   }
 }
 

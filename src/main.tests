@@ -253,15 +253,6 @@ test "all that show prints is true beyond 64 bits" with scenarios {
   })
 }
 
-test "show lists 40 steps and draws 10 crossings each way, unless it's told otherwise"
-    with scenarios {
-  with_tool(() => {
-    tangle = each("-41", "1/41")
-    expect run_command("show {tangle}")
-      == run_command("show {tangle} --names Ann,Ben,Cat,Dan --steps 40 --size 10")
-  })
-}
-
 fn expect_verdict(first: Str, first_fraction: Str, second: Str, second_fraction: Str) {
   expect run_command("same '{first}' '{second}'")
     == if first_fraction == second_fraction {

@@ -10,43 +10,34 @@ import ./model { alike, played }
 import ./moves { Move, Run, spelled }
 import ./names { Names }
 import ./notation
+import ./options { Options, can_raise_steps }
 import ./places { Places, walked }
 import ./session { Session, is_reached_by }
 
-// How many moves the table lists.
-pub type StepLimit = Int where 0 <= it <= 1_000_000
-
-pub data Layout {
-  names: Names,
-  max_steps: StepLimit,
-  max_crossings: diagram.Limit,
-  ends_at_home: Bool,
-}
-
 // Describes the tangle that `tying` makes from untangled ropes, and how to undo it.
-pub fn show<E>(tying: [Run], layout: Layout, print: fn(Str) fails E) {
+pub fn show<E>(tying: [Run], options: Options, print: fn(Str) fails E) {
   claim if succeeds { diagram.draw.calls.size == 1 and print_steps.calls.size == 1 }
   claim before diagram.draw(drawn, holders, names, size) {
     is_reached_by(spelled(tying), drawn, holders)
-      and names == layout.names
-      and size == layout.max_crossings
+      and names == Names(options.names)
+      and size == options.size
   }
 
   claim before print_steps(from, holders, listed, given, _) {
     is_reached_by(spelled(tying), from, holders)
       and model.is_zero(played(from.ratio(), spelled(listed)))
-      and given == layout
+      and given == options
   }
 
   // With --home, the table ends with the first person at the top left.
   claim before print_steps(_, holders, listed, _, _) {
-    if layout.ends_at_home { home.is_home(walked(holders, spelled(listed))) }
+    if options.home { home.is_home(walked(holders, spelled(listed))) }
   }
 
   // The usual moves come first, and only --home adds any.
   claim before print_steps(from, holders, listed, _, _) {
     usual = euclid.undoing_moves(from)
-    if layout.ends_at_home {
+    if options.home {
       listed == usual + home.extra_moves(walked(holders, spelled(usual)))
     } else {
       listed == usual
@@ -56,7 +47,7 @@ pub fn show<E>(tying: [Run], layout: Layout, print: fn(Str) fails E) {
   fraction = Fraction.tied_by(tying)
   standing = places.start.after(tying)
   var undoing = euclid.undoing_moves(fraction)
-  if layout.ends_at_home {
+  if options.home {
     extra = home.extra_moves(standing.after(undoing))
     proof moves.spelled_in_turn(undoing, extra)
     proof model.played_in_turn(fraction.ratio(), spelled(undoing), spelled(extra))
@@ -72,10 +63,10 @@ pub fn show<E>(tying: [Run], layout: Layout, print: fn(Str) fails E) {
   print("")
 
   proof places.nobody_changes_ropes(spelled(tying))
-  for line in diagram.draw(fraction, standing, layout.names, layout.max_crossings) { print(line) }
+  for line in diagram.draw(fraction, standing, Names(options.names), options.size) { print(line) }
 
   print("")
-  print_steps(fraction, standing, undoing, layout, print)
+  print_steps(fraction, standing, undoing, options, print)
 }
 
 // How a status ends.
@@ -118,20 +109,20 @@ pub fn hint(session: Session) -> Text {
 }
 
 // Describes the shortest way from where a session stands to its goal.
-pub fn plan<E>(session: Session, layout: Layout, print: fn(Str) fails E) {
+pub fn plan<E>(session: Session, options: Options, print: fn(Str) fails E) {
   claim if succeeds {
     describe_moves.calls.size == 1 and print_steps.calls.size == 1
   }
 
   claim before describe_moves(described) { described == session.plan() }
   claim before print_steps(from, holders, listed, given, _) {
-    is_reached_by(session.made(), from, holders) and listed == session.plan() and given == layout
+    is_reached_by(session.made(), from, holders) and listed == session.plan() and given == options
   }
 
   now = session.now()
   way = session.plan()
   print("To reach {session.goal}: {describe_moves(way)}")
-  print_steps(now.fraction, now.standing, way, layout, print)
+  print_steps(now.fraction, now.standing, way, options, print)
 }
 
 fn describe_moves(runs: [Run]) -> Text {
@@ -151,14 +142,16 @@ fn print_steps<E>(
   fraction: Fraction,
   standing: Places,
   way: [Run],
-  layout: Layout,
+  options: Options,
   print: fn(Str) fails E,
 ) {
   spec singles = spelled(way)
-  spec listed = min(layout.max_steps, singles.size)
+  spec listed = min(options.steps, singles.size)
   claim if succeeds {
     Steps.print_row.calls.size == 1 + listed + if listed < singles.size { 1 } else { 0 }
   }
+
+  claim before Steps.print_row(self: steps) { steps.names == Names(options.names) }
 
   // Row n shows the nth move and where the first n leave us. A row after those shows the end.
   claim before Steps.print_row(_, _, move, row_standing, row_fraction, _) {
@@ -170,8 +163,9 @@ fn print_steps<E>(
   }
 
   total = moves.count_moves(way)
-  shown = moves.first_moves(way, layout.max_steps)
-  steps = Steps { names: layout.names, number_width: "{shown.size}".size }
+  shown = moves.first_moves(way, options.steps)
+  names = Names(options.names)
+  steps = Steps { names, name_width: names.width(), number_width: "{shown.size}".size }
   print(steps.line("Step", "Move", corners, "Fraction"))
   steps.print_row("now", none, standing, fraction, print)
 
@@ -187,14 +181,14 @@ fn print_steps<E>(
   }
 
   if total.compare(Nat.from_u64(u64(shown.size))) > 0 {
-    can_list_more = StepLimit.of(layout.max_steps + 1) is not none
+    can_list_more = can_raise_steps(options.steps)
     print(if can_list_more { "(use --steps to see more)" } else { "(no more steps can be listed)" })
     steps.print_row("end", none, standing.after(way), fraction.after_all(way), print)
   }
 }
 
 // The table of steps. The fraction is its last column, since that can be any width.
-type Steps { names: Names, number_width: Int }
+type Steps { names: Names, name_width: Size, number_width: Int }
 
 fn Steps.print_row<E>(
   self,
@@ -212,7 +206,7 @@ fn Steps.line(self, step: Str, move: Str, people: [Text], fraction: Str) -> Text
 
   var line = "{step.pad_start(max(@number_width, 4))}  {move.pad_end(6)}  "
   for at, person in people {
-    line.add(unicode.pad_end(person, max(corners[at].size, @names.width()) + 2))
+    line.add(unicode.pad_end(person, max(corners[at].size, @name_width) + 2))
   }
 
   line + fraction
