@@ -2,20 +2,38 @@
 must only panic explicitly
 
 import big { Nat }
+import ./euclid
+import ./fraction { Fraction }
 import ./model { Ratio, played }
 import ./moves { Move, Run, spelled }
 import ./places { Person, Places, walked }
 
-const leader: Person = 0
+const first_person: Person = 0
 
 // True if whoever started at the top left is there now.
 pub spec fn is_home(standing: Places) -> Bool { standing.top_left == places.start.top_left }
 
-// Returns the fewest moves that take the leader to the top left, and leave untangled ropes at zero.
-// One rotation or three would leave them at infinity. A bottom twist keeps zero as it is, and takes
-// whoever is at the bottom left to the top left.
+// Returns the usual undoing moves, and then the extra ones.
+pub fn undoing_moves(fraction: Fraction, standing: Places) -> List<Run> {
+  spec usual = euclid.undoing_moves(fraction)
+  claim result == usual + extra_moves(walked(standing, spelled(usual)))
+  claim model.is_zero(played(fraction.ratio(), spelled(result)))
+  claim if standing.clockwise().has(first_person) { is_home(walked(standing, spelled(result))) }
+
+  var undoing = euclid.undoing_moves(fraction)
+  extra = extra_moves(standing.after(undoing))
+  proof moves.spelled_in_turn(undoing, extra)
+  proof model.played_in_turn(fraction.ratio(), spelled(undoing), spelled(extra))
+  proof places.walked_in_turn(standing, spelled(undoing), spelled(extra))
+  undoing.append(extra)
+  undoing
+}
+
+// Returns the fewest moves that take the first person to the top left, and leave untangled ropes at
+// zero. One rotation or three would leave them at infinity. A bottom twist keeps zero as it is, and
+// takes whoever is at the bottom left to the top left.
 pub fn extra_moves(standing: Places) -> List<Run> {
-  claim if standing.clockwise().has(leader) { is_home(walked(standing, spelled(result))) }
+  claim if standing.clockwise().has(first_person) { is_home(walked(standing, spelled(result))) }
 
   // Going home never tangles the ropes again.
   claim every ropes: Ratio {
@@ -23,9 +41,9 @@ pub fn extra_moves(standing: Places) -> List<Run> {
   }
 
   half_turn = Run { figure: :rotate, count: Nat.from_u64(2) }
-  if standing.top_left == leader { return [] }
-  if standing.bottom_right == leader { return [half_turn] }
-  if standing.bottom_left == leader { return [Run.once(:bottom_twist)] }
+  if standing.top_left == first_person { return [] }
+  if standing.bottom_right == first_person { return [half_turn] }
+  if standing.bottom_left == first_person { return [Run.once(:bottom_twist)] }
   [half_turn, Run.once(:bottom_twist)]
 }
 

@@ -46,6 +46,9 @@ pub spec fn walked(places: Places, singles: [Move]) -> Places {
 
 pub fn Places.after(self, runs: [Run]) -> Places {
   claim result == walked(self, spelled(runs))
+  claim every person in @clockwise() { result.clockwise().has(person) } by {
+    nobody_drops_out(self, spelled(runs))
+  }
 
   var places = self
   for at, run in runs {
@@ -106,9 +109,15 @@ pub proof fn nobody_changes_ropes(singles: [Move]) {
 // Nobody is lost, so with four corners nobody is in two of them either.
 pub proof fn everyone_has_a_corner(singles: [Move], person: Person) {
   claim walked(start, singles).clockwise().has(person)
+
+  nobody_drops_out(start, singles)
+}
+
+proof fn nobody_drops_out(places: Places, singles: [Move]) {
+  claim every person in places.clockwise() { walked(places, singles).clockwise().has(person) }
   decreases singles.size
 
-  if singles.size > 0 { everyone_has_a_corner(singles[..singles.size - 1], person) }
+  if singles.size > 0 { nobody_drops_out(places, singles[..singles.size - 1]) }
 }
 
 pub proof fn walked_in_turn(places: Places, first: [Move], second: [Move]) {

@@ -46,15 +46,10 @@ pub fn show<E>(tying: [Run], options: Options, print: fn(Str) fails E) {
 
   fraction = Fraction.tied_by(tying)
   standing = places.start.after(tying)
-  var undoing = euclid.undoing_moves(fraction)
-  if options.home {
-    extra = home.extra_moves(standing.after(undoing))
-    proof moves.spelled_in_turn(undoing, extra)
-    proof model.played_in_turn(fraction.ratio(), spelled(undoing), spelled(extra))
-    proof places.walked_in_turn(standing, spelled(undoing), spelled(extra))
-    proof places.walked_in_turn(places.start, spelled(tying), spelled(undoing))
-    proof places.everyone_has_a_corner(spelled(tying) + spelled(undoing), 0)
-    undoing.append(extra)
+  undoing = if options.home {
+    home.undoing_moves(fraction, standing)
+  } else {
+    euclid.undoing_moves(fraction)
   }
 
   print("Fraction: {fraction}")
