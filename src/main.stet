@@ -8,6 +8,7 @@ import ./lead
 import ./notation
 import ./options { Options }
 import ./report
+import ./same
 
 // Tracks two tangled ropes as a fraction, and finds the moves that undo them.
 //
@@ -53,7 +54,7 @@ fn run(command: Command) -> u8 {
       and given == options
   }
 
-  claim before report.compare(first_tying, second_tying) {
+  claim before same.compare(first_tying, second_tying) {
     command is :same(first, second)
       and first_tying == notation.parse(first).tying_moves()
       and second_tying == notation.parse(second).tying_moves()
@@ -72,8 +73,7 @@ fn run(command: Command) -> u8 {
 
   // `same` exits with 0 if the tangles are the same, and with 1 if they aren't.
   claim if succeeds and command is :same(_, _) {
-    (result == 0 and report.compare returned true)
-      or (result == 1 and report.compare returned false)
+    (result == 0 and same.compare returned true) or (result == 1 and same.compare returned false)
   }
 
   match command {
@@ -88,7 +88,7 @@ fn run(command: Command) -> u8 {
     :same(first, second) => {
       first_tying = notation.parse(first).tying_moves()
       second_tying = notation.parse(second).tying_moves()
-      if report.compare(first_tying, second_tying) { 0 } else { 1 }
+      if same.compare(first_tying, second_tying) { 0 } else { 1 }
     }
     :lead(words, options) => lead.run(notation.parse(words.join(" ")).tying_moves(), options)
   }

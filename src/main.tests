@@ -3,7 +3,7 @@ import server/scenarios { CommandResult, run_command }
 import ./helpers { Calls, Count, CountedWords, letters_of, typed }
 import ./plain { Value, game_after, name_of, spelled_out, table_of_steps }
 import ./reader { expect_diagram }
-import ./tool { expect_end, expect_output, expect_start, moves_on, with_tool }
+import ./tool { expect_end, expect_output, expect_start, expect_verdict, moves_on, with_tool }
 
 test "show gives the fraction, and the moves that tie and undo it" with scenarios {
   with_tool(() => {
@@ -20,21 +20,6 @@ test "show gives the fraction, and the moves that tie and undo it" with scenario
       "Fraction: infinity\nTo tie:   R  (1 move)\nTo undo:  R  (1 move)\n",
     )
     expect_start("show 0", "Fraction: 0\nTo tie:   no moves\nTo undo:  no moves\n")
-  })
-}
-
-test "same compares reduced fractions" with scenarios {
-  with_tool(() => {
-    expect run_command(each("same TTRT 2/4", "same 'twist, twist, rotate, twist' 2/4"))
-      == CommandResult { stdout: "The same tangle: both are 1/2.\n" }
-    expect run_command("same TRTRTR ''")
-      == CommandResult { stdout: "The same tangle: both are 0.\n" }
-    expect run_command("same RTT -1/0")
-      == CommandResult { stdout: "The same tangle: both are infinity.\n" }
-    expect run_command(each("same TR RT", "same TR -inf")) == CommandResult {
-      exit_code: 1,
-      stdout: "Different tangles: the first is -1, and the second is infinity.\n",
-    }
   })
 }
 
@@ -208,41 +193,6 @@ test "all that show prints is true beyond 64 bits" with scenarios {
   with_tool(() => {
     _ = expect_show(words, game_after(spelled_out(words)).fraction(), 200, 10)
   })
-}
-
-fn expect_verdict(first: Str, first_fraction: Str, second: Str, second_fraction: Str) {
-  expect run_command("same '{first}' '{second}'")
-    == if first_fraction == second_fraction {
-      CommandResult { stdout: "The same tangle: both are {first_fraction}.\n" }
-    } else {
-      CommandResult {
-        exit_code: 1,
-        stdout: "Different tangles: the first is {first_fraction}, and the second is {second_fraction}.\n",
-      }
-    }
-}
-
-// Each sequence is compared with another, and with itself after moves that change nothing.
-test "same agrees with the plain game" (first: CountedWords, second: CountedWords) with scenarios {
-  [fraction, other] = [first, second].map(words => game_after(spelled_out(typed(words))).fraction())
-    else panic("there are two")
-  with_tool(() => {
-    expect_verdict(typed(first), fraction, typed(second), other)
-    expect_verdict(typed(first), fraction, "{typed(first)} TRTRTR", fraction)
-    expect_verdict(fraction, fraction, typed(second), other)
-    expect_verdict(typed(first), fraction, fraction, fraction)
-  })
-}
-
-test "same tells apart fractions that 64 bits would confuse" with scenarios {
-  (first, second) = each(
-    ("18446744073709551617", "1"),
-    ("1/18446744073709551616", "infinity"),
-    ("1/18446744073709551616", "0"),
-    ("-1/18446744073709551617", "-1"),
-    ("18446744073709551617/18446744073709551616", "1"),
-  )
-  with_tool(() => expect_verdict(first, first, second, second))
 }
 
 test "counts beyond 64 bits are printed whole" with scenarios {

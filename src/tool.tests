@@ -40,3 +40,15 @@ pub fn moves_on(line: Str, label: Str) -> Text {
   expect count == "({letters.size.with_noun("move", "moves").replace(",", "")})"
   letters
 }
+
+pub fn expect_verdict(first: Str, first_fraction: Str, second: Str, second_fraction: Str) {
+  expect run_command("same '{first}' '{second}'")
+    == if first_fraction == second_fraction {
+      CommandResult { stdout: "The same tangle: both are {first_fraction}.\n" }
+    } else {
+      CommandResult {
+        exit_code: 1,
+        stdout: "Different tangles: the first is {first_fraction}, and the second is {second_fraction}.\n",
+      }
+    }
+}
