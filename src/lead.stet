@@ -8,6 +8,7 @@ import ./model { alike, played }
 import ./moves { Run, spelled }
 import ./names { Names }
 import ./options { Options }
+import ./replies
 import ./report
 import ./request { Refusal, Request }
 import ./session { Session }
@@ -94,14 +95,14 @@ fn answer(edit session: Session, asked: Request, options: Options, names: Names)
       session.aim_at(tying)
       print_status(session, names)
     }
-    :hint => print(report.hint(session))
-    :plan => report.plan(session, options, line => print(line))
+    :hint => print(replies.hint(session))
+    :plan => replies.plan(session, options, line => print(line))
     :show => report.show(session.tying(), options, line => print(line))
     :quit => fail Ending.quit
   }
 }
 
-fn print_status(session: Session, names: Names) { print(report.status(session, names)) }
+fn print_status(session: Session, names: Names) { print(replies.status(session, names)) }
 
 // Unlike Console.print, this writes at once, and fails if the reader has closed the pipe.
 fn print(line: Str) {

@@ -126,3 +126,13 @@ fn format_run(run: Run) -> Text? {
     (:bottom_twist, _) => "(TRT){run.count}"
   }
 }
+
+// Writes the moves with their count, as in "R TT  (3 moves)".
+pub fn describe_moves(runs: [Run]) -> Text {
+  count = moves.count_moves(runs)
+  match count.to_u64() {
+    some(0) => "no moves"
+    some(1) => "{format_moves(runs)}  (1 move)"
+    else => "{format_moves(runs)}  ({count} moves)"
+  }
+}

@@ -2,7 +2,8 @@
 must only panic explicitly
 
 import big { Nat }
-import ./model { Ratio, played }
+import ./fraction { Fraction }
+import ./model { Ratio, alike, played }
 import ./moves { Figure, Move, Run, repeated, spelled }
 
 // The four people, numbered clockwise by where they start. 0 and 1 hold one rope, and 2 and 3 the
@@ -42,6 +43,12 @@ pub fn Places.after_move(self, move: Move) -> Places {
 pub spec fn walked(places: Places, singles: [Move]) -> Places {
   last = singles.last() else return places
   walked(places, singles[..singles.size - 1]).after_move(last)
+}
+
+// True if that's the tangle that the moves make from untangled ropes, and where they leave
+// everyone.
+pub spec fn is_reached_by(singles: [Move], fraction: Fraction, standing: Places) -> Bool {
+  alike(fraction.ratio(), played(model.untangled(), singles)) and standing == walked(start, singles)
 }
 
 pub fn Places.after(self, runs: [Run]) -> Places {

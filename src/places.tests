@@ -1,4 +1,3 @@
-import ./fraction { Fraction }
 import ./helpers { SmallCount, run_of, runs_of, single_moves }
 
 expect start.after_move(:twist).clockwise() == [0, 2, 1, 3]

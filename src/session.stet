@@ -4,16 +4,9 @@ must only panic explicitly
 import ./fraction { Fraction }
 import ./model { alike, played }
 import ./moves { Move, Run, spelled }
-import ./places { Places, walked }
+import ./places { Places, is_reached_by }
 import ./route
 import ./shortcut
-
-// True if that's the tangle that the moves make from untangled ropes, and where they leave
-// everyone.
-pub spec fn is_reached_by(singles: [Move], fraction: Fraction, standing: Places) -> Bool {
-  alike(fraction.ratio(), played(model.untangled(), singles))
-    and standing == walked(places.start, singles)
-}
 
 // Some moves, and where they left us.
 pub data Stop { runs: List<Run>, fraction: Fraction, standing: Places }
