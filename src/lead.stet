@@ -9,9 +9,9 @@ import ./moves { Run, spelled }
 import ./names { Names }
 import ./options { Options }
 import ./replies
-import ./report
 import ./request { Refusal, Request }
 import ./session { Session }
+import ./show
 
 type Ending = quit | lost_output
 
@@ -77,7 +77,7 @@ fn answer(edit session: Session, asked: Request, options: Options, names: Names)
     session.goal == (old session).goal
   }
 
-  claim before report.show(tying, given, _) {
+  claim before show.report(tying, given, _) {
     spelled(tying) == (old session).made() and given == options
   }
 
@@ -97,7 +97,7 @@ fn answer(edit session: Session, asked: Request, options: Options, names: Names)
     }
     :hint => print(replies.hint(session))
     :plan => replies.plan(session, options, line => print(line))
-    :show => report.show(session.tying(), options, line => print(line))
+    :show => show.report(session.tying(), options, line => print(line))
     :quit => fail Ending.quit
   }
 }

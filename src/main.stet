@@ -7,8 +7,8 @@ import system
 import ./lead
 import ./notation
 import ./options { Options }
-import ./report
 import ./same
+import ./show
 
 // Tracks two tangled ropes as a fraction, and finds the moves that undo them.
 //
@@ -38,12 +38,12 @@ Command is cli.Cli
 
 fn run(command: Command) -> u8 {
   // The options reach the report as they were given.
-  claim before report.show(_, given) {
+  claim before show.report(_, given) {
     command is :show(_, options) | :lead(_, options) and given == options
   }
 
   // Each tangle that was typed reaches it too. A session's own claims say what it passes on.
-  claim before report.show(tying, _) {
+  claim before show.report(tying, _) {
     command is :lead(_, _)
       or (command is :show(words, _) and tying == notation.parse(words.join(" ")).tying_moves())
   }
@@ -69,7 +69,7 @@ fn run(command: Command) -> u8 {
   }
 
   // `show` makes its report, and exits with 0.
-  claim if succeeds and command is :show(_, _) { report.show.calls.size == 1 and result == 0 }
+  claim if succeeds and command is :show(_, _) { show.report.calls.size == 1 and result == 0 }
 
   // `same` exits with 0 if the tangles are the same, and with 1 if they aren't.
   claim if succeeds and command is :same(_, _) {
@@ -78,7 +78,7 @@ fn run(command: Command) -> u8 {
 
   match command {
     :show(words, options) => {
-      report.show(
+      show.report(
         notation.parse(words.join(" ")).tying_moves(),
         options,
         line => Console.print(line),

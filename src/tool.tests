@@ -1,7 +1,8 @@
 // Runs the real main on a simulated machine, and checks its answers.
 import server/scenarios { CommandResult, run_command }
 import ./main
-import ./plain { spelled_out }
+import ./plain { game_after, spelled_out, table_of_steps }
+import ./reader { expect_diagram }
 
 pub fn with_tool(scene: fn()) { scenarios.run(main.main, autostart: false, scene) }
 
@@ -51,4 +52,24 @@ pub fn expect_verdict(first: Str, first_fraction: Str, second: Str, second_fract
         stdout: "Different tangles: the first is {first_fraction}, and the second is {second_fraction}.\n",
       }
     }
+}
+
+// Runs `show`, and checks every line that it prints against the plain game, which plays the moves
+// on the "To tie" line. Returns those moves.
+pub fn expect_show(tangle: Str, fraction: Str, steps: Int, size: Int) -> Text {
+  ran = run_command("show '{tangle}' --names a,b,c,d --steps {steps} --size {size}")
+  expect ran.exit_code == 0 and ran.stderr == ""
+  lines = ran.stdout.lines().map(line => "{line}")
+  heading = lines.find_where(line => line.starts_with("Step")) else panic("there's no table")
+
+  tying = moves_on(lines[1], "To tie:   ")
+  game = game_after(tying)
+  expect game.fraction() == fraction
+  expect lines[0] == "Fraction: {fraction}"
+
+  expect lines[3] == "" and lines[heading - 1] == ""
+  expect_diagram(lines[4..heading - 1], fraction, game.people, size)
+
+  expect lines[heading..] == table_of_steps(game, moves_on(lines[2], "To undo:  "), "0", steps)
+  tying
 }

@@ -1,4 +1,4 @@
-// What the commands print. A long report passes each line to `print`, and stops if that fails.
+// What `show` prints, as a command or as a line of a session.
 import ./diagram
 import ./euclid
 import ./fraction { Fraction }
@@ -11,8 +11,9 @@ import ./options { Options }
 import ./places { is_reached_by, walked }
 import ./steps
 
-// Describes the tangle that `tying` makes from untangled ropes, and how to undo it.
-pub fn show<E>(tying: [Run], options: Options, print: fn(Str) fails E) {
+// Describes the tangle that `tying` makes from untangled ropes, and how to undo it. It passes each
+// line to `print`, and stops if that fails.
+pub fn report<E>(tying: [Run], options: Options, print: fn(Str) fails E) {
   claim if succeeds {
     diagram.draw.calls.size == 1 and steps.print_table.calls.size == 1
   }
