@@ -2,18 +2,17 @@
 must only panic explicitly
 
 import io
-import streams { LineReader }
 import system
+import ./input { Input }
 import ./model { alike, played }
 import ./moves { Run, spelled }
 import ./names { Names }
 import ./options { Options }
+import ./output { print_now }
 import ./replies
 import ./request { Refusal, Request }
 import ./session { Session }
 import ./show
-
-type Ending = quit | lost_output
 
 // Leads a session from the tangle that `tying` makes, and returns the exit code.
 pub fn run(tying: [Run], options: Options) -> u8 {
@@ -24,42 +23,32 @@ pub fn run(tying: [Run], options: Options) -> u8 {
   claim never uses Session.back except [answer]
   claim never uses Session.aim_at except [answer]
 
-  names = Names(options.names)  // Every status needs them, so they're only worked out once.
-  is_from_terminal = Terminal.is_terminal(:input)
-  var session = Session(tying), lines = LineReader(system.no_limit), code: u8 = 0
-  {
-    print_status(session, names)
-    while lines.next(() => io.read_stdin_chunk()) {
-      answer(
-        edit session,
-        read_request(lines, is_from_terminal),
-        options,
-        names,
-      ) catch Refusal(refusal) {
-        code = io.report(2, "untangle: {system.unquoted_line("line {lines.number}: {refusal}")}")
-      }
-    }
-  } catch e {
+  var session = Session(tying)
+  answer_lines(edit session, options) catch e {
     match e {
-      Ending(:quit) => {}
-      Ending(:lost_output) => return io.report(101, "untangle: couldn't print the answer")
-      io.Error(_) | streams.LineTooLong(_) => return io.report(2, "untangle: {e}")
+      output.Lost(_) => output.report_loss()
+      io.Error(unreadable) => io.report(2, "untangle: {unreadable}")
+    }
+  }
+}
+
+// Goes on until `quit` or the end of the input. Returns 2 if any line was refused, and otherwise 0.
+fn answer_lines(edit session: Session, options: Options) -> u8 {
+  names = Names(options.names)  // Every status needs them, so they're only worked out once.
+  var lines = Input(), code: u8 = 0
+  print_status(session, names)
+  while lines.advance() {
+    {
+      asked = request.parse(lines.line())
+      if asked is :quit { break }
+      answer(edit session, asked, options, names)
+    } catch Refusal(refusal) {
+      message = "line {lines.line_number()}: {refusal}"
+      code = io.report(2, "untangle: {system.unquoted_line(message)}")
     }
   }
 
   code
-}
-
-// Linux's terminal keeps this many bytes of a line, and silently drops the rest up to its LF.
-const terminal_line_bytes = 4095
-
-fn read_request(lines: LineReader, is_from_terminal: Bool) -> Request {
-  // A byte order mark or a CR takes up room there too, so this counts them.
-  (arrived, _) = lines.line_with_ending().cut('\n')
-  if is_from_terminal and arrived.size >= terminal_line_bytes { fail Refusal.too_long }
-
-  text = lines.line().utf8_lossy()
-  request.parse(if lines.number == 1 { text.trim_prefix("\u{feff}") } else { text })
 }
 
 fn answer(edit session: Session, asked: Request, options: Options, names: Names) {
@@ -82,7 +71,7 @@ fn answer(edit session: Session, asked: Request, options: Options, names: Names)
   }
 
   match asked {
-    :nothing => {}
+    :nothing | :quit => {}
     :moves(runs) => {
       session.make(runs)
       print_status(session, names)
@@ -95,16 +84,10 @@ fn answer(edit session: Session, asked: Request, options: Options, names: Names)
       session.aim_at(tying)
       print_status(session, names)
     }
-    :hint => print(replies.hint(session))
-    :plan => replies.plan(session, options, line => print(line))
-    :show => show.report(session.tying(), options, line => print(line))
-    :quit => fail Ending.quit
+    :hint => print_now(replies.hint(session))
+    :plan => replies.plan(session, options, line => print_now(line))
+    :show => show.report(session.tying(), options, line => print_now(line))
   }
 }
 
-fn print_status(session: Session, names: Names) { print(replies.status(session, names)) }
-
-// Unlike Console.print, this writes at once, and fails if the reader has closed the pipe.
-fn print(line: Str) {
-  io.write_stdout("{line}\n") catch _ { fail Ending.lost_output }
-}
+fn print_status(session: Session, names: Names) { print_now(replies.status(session, names)) }

@@ -7,6 +7,7 @@ import system
 import ./lead
 import ./notation
 import ./options { Options }
+import ./output
 import ./same
 import ./show
 
@@ -119,6 +120,6 @@ fn main() -> u8 {
   }
 
   // The runtime only reports lost output if the code is 0, and 1 is an answer too.
-  if Stdout.flush() is :failed(_) { return io.report(101, "untangle: couldn't print the answer") }
+  if Stdout.flush() is :failed(_) { return output.report_loss() }
   code
 }

@@ -4,6 +4,10 @@ import ./main
 import ./plain { game_after, spelled_out, table_of_steps }
 import ./reader { expect_diagram }
 
+// The status of untangled ropes, and of one twist.
+pub const at_zero = "Now 0: Ann, Ben, Cat, Dan. That's the goal.\n"
+pub const at_one = "Now 1: Ann, Cat, Ben, Dan. 2 moves to 0.\n"
+
 pub fn with_tool(scene: fn()) { scenarios.run(main.main, autostart: false, scene) }
 
 pub fn expect_output(arguments: Str, lines: Str) {
