@@ -6,9 +6,14 @@ import ./places { Person, Places }
 // The names as they're typed, clockwise from the top left at the start.
 pub type Roll = Text where is_roll(it), "has to be four different names, with commas between them"
 
-fn split_names(typed: Str) -> List<Text> {
-  unmarked = unicode.split_where(typed, is_direction_mark).join("")
-  unmarked.split(',').map(name => printf.replace_control_chars(unicode.trim_where(name, is_blank)))
+fn cleaned_names(typed: Str) -> List<Text> { typed.split(',').map(name => cleaned(name)) }
+
+// The order matters. A direction mark would hide the spaces behind it from the trimming, and so it
+// goes first. Control characters go last, or a mark, or a tab at either end, would be printed as �.
+fn cleaned(name: Str) -> Text {
+  unmarked = unicode.split_where(name, is_direction_mark).join("")
+  trimmed = unicode.trim_where(unmarked, is_blank)
+  printf.replace_control_chars(trimmed)
 }
 
 fn is_direction_mark(letter: Char) -> Bool {
@@ -19,7 +24,7 @@ fn is_direction_mark(letter: Char) -> Bool {
 fn is_blank(letter: Char) -> Bool { letter.is_space() or letter == '\u{2800}' }
 
 fn is_roll(typed: Str) -> Bool {
-  looks = split_names(typed).map(name => look_of(name))
+  looks = cleaned_names(typed).map(name => look_of(name))
   looks.size == 4 and Set.of(looks).size == 4 and looks.all(look => unicode.display_width(look) > 0)
 }
 
@@ -34,7 +39,7 @@ fn look_of(name: Str) -> Text {
 pub type Names { by_person: List<Text> } where by_person.size == 4
 
 pub fn Names.new(roll: Roll) -> Names {
-  Names { by_person: split_names(roll).map(name => kept_in_place(name)) }
+  Names { by_person: cleaned_names(roll).map(name => kept_in_place(name)) }
 }
 
 // A left-to-right mark on each side stops a right-to-left name from turning its neighbors around.
