@@ -125,6 +125,21 @@ type Drawing {
     @top_left == @bottom_left,
   )
 
+// Returns the core's width and height. Two ends are at least 2 apart where a crossing joins them,
+// since it needs a point between them to cross at.
+fn core_size(shape: Shape) -> (Size, Size) {
+  // Zero or infinity is the whole diagram. This leaves room to see the ropes, and a row between the
+  // names.
+  if shape.crossings.is_empty() { return (4, 2) }
+
+  // A shaded box can have a crossing on either side.
+  if has_crossings(shape.core) { return (2, 2) }
+
+  // Zero's level ropes lead straight into a crossing on the right, and infinity's upright ones into
+  // one at the bottom, so they need no length of their own.
+  if shape.core.top.is_zero() { (0, 2) } else { (2, 0) }
+}
+
 // `rope` is the one at the top left. Where its other end is depends on which parts are odd.
 fn draw_core(shape: Shape, rope: Rope) -> Drawing {
   claim result.tangle == shape.core.ratio() and result.top_left == rope
@@ -132,16 +147,7 @@ fn draw_core(shape: Shape, rope: Rope) -> Drawing {
   core = shape.core
   proof model.some_part_is_odd(core.ratio())  // So there are only three cases.
   (top_is_odd, bottom_is_odd) = (core.top.magnitude.is_odd(), core.bottom.magnitude.is_odd())
-  (width, height) = if shape.crossings.is_empty() {
-    (4, 2)
-  } else if has_crossings(core) {
-    (2, 2)
-  } else if core.top.is_zero() {
-    (0, 2)
-  } else {
-    (2, 0)
-  }
-
+  (width, height) = core_size(shape)
   var canvas = Canvas()
   if has_crossings(core) {
     for x in 0..=width {
@@ -256,35 +262,42 @@ pub fn draw(fraction: Fraction, standing: Places, names: Names, size: SizeLimit)
 
   shape = shape_of(fraction, size)
   var drawing = draw_shape(shape, standing)
-  (width, height) = (drawing.width, drawing.height)
-  ends = [
-    (drawing.top_left, -1, 0),
-    (drawing.top_right, width, 0),
-    (drawing.bottom_right, width, height),
-    (drawing.bottom_left, -1, height),
-  ]
-  for (rope, x, y) in ends {
-    drawing.canvas.lay(rope, [Point { x, y }, Point { x: x + 1, y }])
-  }
+  drawing.add_loose_ends()
+  var lines = drawing.lines_with_names(standing, names)
+  if has_crossings(shape.core) { lines.extend(["", caption(shape.core, size)]) }
+  lines
+}
 
+// Leads each end one point outward, toward the name of the person who holds it.
+fn Drawing.add_loose_ends(edit self) {
+  ends = [
+    (@top_left, -1, 0),
+    (@top_right, @width, 0),
+    (@bottom_right, @width, @height),
+    (@bottom_left, -1, @height),
+  ]
+  for (rope, x, y) in ends { @canvas.lay(rope, [Point { x, y }, Point { x: x + 1, y }]) }
+}
+
+fn Drawing.lines_with_names(self, standing: Places, names: Names) -> List<Text> {
   var lines = List<Text>()
-  for y in 0..=height {
+  for y in 0..=@height {
     (left, right) = if y == 0 {
       (names.of(standing.top_left), names.of(standing.top_right))
-    } else if y == height {
+    } else if y == @height {
       (names.of(standing.bottom_left), names.of(standing.bottom_right))
     } else {
       ("", "")
     }
 
-    line = "{unicode.pad_start(left, names.width())} {drawing.canvas.row(y, -1, width + 1)} {right}"
+    line = "{unicode.pad_start(left, names.width())} {@canvas.row(y, -1, @width + 1)} {right}"
     lines.push(line.trim_end())
   }
 
-  if has_crossings(shape.core) {
-    advice = if can_raise_size(size) { " Use --size to see more of it." } else { "" }
-    lines.extend(["", "The shaded box holds the tangle {shape.core}.{advice}"])
-  }
-
   lines
+}
+
+fn caption(shaded: Fraction, size: SizeLimit) -> Text {
+  advice = if can_raise_size(size) { " Use --size to see more of it." } else { "" }
+  "The shaded box holds the tangle {shaded}.{advice}"
 }
