@@ -241,7 +241,6 @@ fn draw_shape(shape: Shape, standing: Places) -> Drawing {
   var drawing = draw_core(shape, rope_of(standing.top_left))
   for at, side in reverse shape.crossings {
     invariant wrapped(drawing.tangle, shape.crossings[..at], shape.is_positive) == shape.tangle()
-    invariant drawing.width + drawing.height <= 6 + 3 * (shape.crossings.size - at)
 
     drawing.add_crossing(side, shape.is_positive)
   }

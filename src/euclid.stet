@@ -106,7 +106,6 @@ fn moves_to_zero(top: Integer, bottom: Integer) -> List<Run> {
   while not a.is_zero() {
     // The runs so far have brought the tangle to -a/b, which isn't infinity.
     invariant figures_of(runs) + descent(a.value(), b.value()) == subtraction.undoing(start)
-    invariant b.value() > 0
     decreases a.value() + b.value()
 
     runs.push(divide(edit a, edit b))

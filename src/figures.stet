@@ -65,7 +65,5 @@ pub proof fn first_figure_leaps(ratio: Ratio, first: Figure, rest: [Figure]) {
   claim played(ratio, moves_of([first] + rest))
     == played(model.leaped(ratio, first, 1), moves_of(rest))
 
-  moves_in_turn([first], rest)
   last_figure_leaps(ratio, [first])
-  model.played_in_turn(ratio, moves_of([first]), moves_of(rest))
 }

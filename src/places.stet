@@ -117,7 +117,7 @@ pub proof fn nobody_changes_ropes(singles: [Move]) {
 pub proof fn everyone_has_a_corner(singles: [Move], person: Person) {
   claim walked(start, singles).clockwise().has(person)
 
-  nobody_drops_out(start, singles)
+  nobody_drops_out(start, singles)  // Everyone has one at the start.
 }
 
 proof fn nobody_drops_out(places: Places, singles: [Move]) {

@@ -67,7 +67,7 @@ pub proof fn way_arrives(from: Ratio, goal: Ratio) {
   out = undoing(from)
   back = undoing(mirrored(goal))
   subtraction.undoing_reaches_zero(from)
-  subtraction.undoing_reaches_zero(mirrored(goal))
+  subtraction.undoing_reaches_zero(mirrored(goal))  // So the two halves meet there.
   model.mirror_stays_reduced(goal)
   zero_is_untangled(mirrored(goal), moves_of(back))
   if out.last() == some(Figure.twist) and back.last() == some(Figure.twist) {

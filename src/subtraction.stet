@@ -59,6 +59,8 @@ pub proof fn undoing_reaches_zero(ratio: Ratio) {
     descent_reaches_zero(ratio, a, b)
   } else {
     figures.first_figure_leaps(ratio, :rotate, descent(b, a))
+
+    // The rotation has made it -b/a.
     descent_reaches_zero(model.moved(ratio, :rotate), b, a)
   }
 }
