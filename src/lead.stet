@@ -23,6 +23,9 @@ pub fn run(tying: [Run], options: Options) -> u8 {
   claim never uses Session.back except [answer]
   claim never uses Session.aim_at except [answer]
 
+  // Each line is answered with the options that were given.
+  claim before answer(_, _, given, names) { given == options and names == Names(options.names) }
+
   var session = Session(tying)
   answer_lines(edit session, options) catch e {
     match e {
@@ -34,7 +37,7 @@ pub fn run(tying: [Run], options: Options) -> u8 {
 
 // Goes on until `quit` or the end of the input. Returns 2 if any line was refused, and otherwise 0.
 fn answer_lines(edit session: Session, options: Options) -> u8 {
-  names = Names(options.names)  // Every status needs them, so they're only worked out once.
+  names = Names(options.names)  // They're cleaned once here, and not for each answer.
   var lines = Input(), code: u8 = 0
   print_status(session, names)
   while lines.advance() {
@@ -66,8 +69,8 @@ fn answer(edit session: Session, asked: Request, options: Options, names: Names)
     session.goal == (old session).goal
   }
 
-  claim before show.report(tying, given, _) {
-    spelled(tying) == (old session).made() and given == options
+  claim before show.report(tying, given, named, _) {
+    spelled(tying) == (old session).made() and given == options and named == names
   }
 
   match asked {
@@ -85,8 +88,8 @@ fn answer(edit session: Session, asked: Request, options: Options, names: Names)
       print_status(session, names)
     }
     :hint => print_now(replies.hint(session))
-    :plan => replies.plan(session, options, line => print_now(line))
-    :show => show.report(session.tying(), options, line => print_now(line))
+    :plan => replies.plan(session, options, names, line => print_now(line))
+    :show => show.report(session.tying(), options, names, line => print_now(line))
   }
 }
 

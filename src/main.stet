@@ -5,6 +5,7 @@ import cli
 import io
 import system
 import ./lead
+import ./names { Names }
 import ./notation
 import ./options { Options }
 import ./output
@@ -39,8 +40,10 @@ Command is cli.Cli
 
 fn run(command: Command) -> u8 {
   // The options reach the report as they were given.
-  claim before show.report(_, given) {
-    command is :show(_, options) | :lead(_, options) and given == options
+  claim before show.report(_, given, names) {
+    command is :show(_, options) | :lead(_, options)
+      and given == options
+      and names == Names(options.names)
   }
 
   // Each tangle that was typed reaches it too. A session's own claims say what it passes on.
@@ -79,11 +82,8 @@ fn run(command: Command) -> u8 {
 
   match command {
     :show(words, options) => {
-      show.report(
-        notation.parse(words.join(" ")).tying_moves(),
-        options,
-        line => Console.print(line),
-      )
+      tying = notation.parse(words.join(" ")).tying_moves()
+      show.report(tying, options, Names(options.names), line => Console.print(line))
       0
     }
     :same(first, second) => {

@@ -50,18 +50,21 @@ pub fn hint(session: Session) -> Text {
 
 // Describes the shortest way from where a session stands to its goal. It passes each line to
 // `print`, and stops if that fails.
-pub fn plan<E>(session: Session, options: Options, print: fn(Str) fails E) {
+pub fn plan<E>(session: Session, options: Options, names: Names, print: fn(Str) fails E) {
   claim if succeeds {
     notation.describe_moves.calls.size == 1 and steps.print_table.calls.size == 1
   }
 
   claim before notation.describe_moves(described) { described == session.plan() }
-  claim before steps.print_table(from, holders, listed, given, _) {
-    is_reached_by(session.made(), from, holders) and listed == session.plan() and given == options
+  claim before steps.print_table(from, holders, listed, named, limit, _) {
+    is_reached_by(session.made(), from, holders)
+      and listed == session.plan()
+      and named == names
+      and limit == options.steps
   }
 
   now = session.now()
   way = session.plan()
   print("To reach {session.goal}: {notation.describe_moves(way)}")
-  steps.print_table(now.fraction, now.standing, way, options, print)
+  steps.print_table(now.fraction, now.standing, way, names, options.steps, print)
 }

@@ -13,30 +13,29 @@ import ./steps
 
 // Describes the tangle that `tying` makes from untangled ropes, and how to undo it. It passes each
 // line to `print`, and stops if that fails.
-pub fn report<E>(tying: [Run], options: Options, print: fn(Str) fails E) {
+pub fn report<E>(tying: [Run], options: Options, names: Names, print: fn(Str) fails E) {
   claim if succeeds {
     diagram.draw.calls.size == 1 and steps.print_table.calls.size == 1
   }
 
-  claim before diagram.draw(drawn, holders, names, size) {
-    is_reached_by(spelled(tying), drawn, holders)
-      and names == Names(options.names)
-      and size == options.size
+  claim before diagram.draw(drawn, holders, named, size) {
+    is_reached_by(spelled(tying), drawn, holders) and named == names and size == options.size
   }
 
-  claim before steps.print_table(from, holders, listed, given, _) {
+  claim before steps.print_table(from, holders, listed, named, limit, _) {
     is_reached_by(spelled(tying), from, holders)
       and model.is_zero(played(from.ratio(), spelled(listed)))
-      and given == options
+      and named == names
+      and limit == options.steps
   }
 
   // With --home, the table ends with the first person at the top left.
-  claim before steps.print_table(_, holders, listed, _, _) {
+  claim before steps.print_table(_, holders, listed, _, _, _) {
     if options.home { home.is_home(walked(holders, spelled(listed))) }
   }
 
   // The usual moves come first, and only --home adds any.
-  claim before steps.print_table(from, holders, listed, _, _) {
+  claim before steps.print_table(from, holders, listed, _, _, _) {
     usual = euclid.undoing_moves(from)
     if options.home {
       listed == usual + home.extra_moves(walked(holders, spelled(usual)))
@@ -59,8 +58,8 @@ pub fn report<E>(tying: [Run], options: Options, print: fn(Str) fails E) {
   print("")
 
   proof places.nobody_changes_ropes(spelled(tying))
-  for line in diagram.draw(fraction, standing, Names(options.names), options.size) { print(line) }
+  for line in diagram.draw(fraction, standing, names, options.size) { print(line) }
 
   print("")
-  steps.print_table(fraction, standing, undoing, options, print)
+  steps.print_table(fraction, standing, undoing, names, options.steps, print)
 }

@@ -5,27 +5,28 @@ import ./fraction { Fraction }
 import ./model { alike, played }
 import ./moves { Move, Run, spelled }
 import ./names { Names }
-import ./options { Options, can_raise_steps }
+import ./options { StepLimit, can_raise_steps }
 import ./places { Places, walked }
 
 const corners: List<Text> = ["Top left", "Top right", "Bottom right", "Bottom left"]
 
-// Prints where everyone stands now, and after each move of `way`. If there are too many moves, it
-// skips from the first few to the last.
+// Prints where everyone stands now, and after each move of `way`. If it has more than `steps`
+// moves, the table skips from those to the end.
 pub fn print_table<E>(
   fraction: Fraction,
   standing: Places,
   way: [Run],
-  options: Options,
+  names: Names,
+  steps: StepLimit,
   print: fn(Str) fails E,
 ) {
   spec singles = spelled(way)
-  spec listed = min(options.steps, singles.size)
+  spec listed = min(steps, singles.size)
   claim if succeeds {
     Columns.print_row.calls.size == 1 + listed + if listed < singles.size { 1 } else { 0 }
   }
 
-  claim before Columns.print_row(self: given) { given.names == Names(options.names) }
+  claim before Columns.print_row(self: given) { given.names == names }
 
   // Row n shows the nth move and where the first n leave us. A row after those shows the end.
   claim before Columns.print_row(_, _, move, row_standing, row_fraction, _) {
@@ -37,8 +38,7 @@ pub fn print_table<E>(
   }
 
   total = moves.count_moves(way)
-  shown = moves.first_moves(way, options.steps)
-  names = Names(options.names)
+  shown = moves.first_moves(way, steps)
   columns = Columns { names, name_width: names.width(), number_width: "{shown.size}".size }
   print(columns.line("Step", "Move", corners, "Fraction"))
   columns.print_row("now", none, standing, fraction, print)
@@ -55,7 +55,7 @@ pub fn print_table<E>(
   }
 
   if total.compare(Nat.from_u64(u64(shown.size))) > 0 {
-    can_list_more = can_raise_steps(options.steps)
+    can_list_more = can_raise_steps(steps)
     print(if can_list_more { "(use --steps to see more)" } else { "(no more steps can be listed)" })
     columns.print_row("end", none, standing.after(way), fraction.after_all(way), print)
   }
